@@ -1,7 +1,7 @@
 // Polynomials of degree two or less in x and y, with integer coefficients of any size. Nothing here
 // rounds or overflows.
 
-part proofs/kinds
+part proofs/kinds, proofs/scaling
 
 import big { Integer }
 
@@ -47,6 +47,51 @@ pub fn Quadratic.times(self, factor: Integer) -> Quadratic {
     e: @e.mul(factor),
     f: @f.mul(factor),
   }
+}
+
+// Divides out the common factor, and makes the first nonzero coefficient positive. All the nonzero
+// multiples of a polynomial have the same lowest terms.
+pub fn Quadratic.in_lowest_terms(self) -> Quadratic {
+  claim @terms().reduces_to(result.terms()) by { content_divides(@terms()) }
+
+  content = gcd(gcd(gcd(gcd(gcd(@f, @e), @d), @c), @b), @a)
+  if content.is_zero() { return self }
+  Quadratic {
+    a: quotient(@a, content),
+    b: quotient(@b, content),
+    c: quotient(@c, content),
+    d: quotient(@d, content),
+    e: quotient(@e, content),
+    f: quotient(@f, content),
+  }
+}
+
+// The result has the sign of `second`, or of `first` if `second` is zero. The library's gcd has no
+// claims for a proof to use.
+fn gcd(first: Integer, second: Integer) -> Integer {
+  claim result.value() == euclid(first.value(), second.value())
+
+  var dividend = first, divisor = second
+  while dividend.div_rem_floor(divisor) is some(division) {
+    invariant euclid(dividend.value(), divisor.value()) == euclid(first.value(), second.value())
+
+    dividend = divisor
+    divisor = division.remainder
+  }
+
+  dividend
+}
+
+fn quotient(dividend: Integer, divisor: Integer) -> Integer {
+  require not divisor.is_zero()
+
+  claim if divides(divisor.value(), dividend.value()) {
+    result.value() * divisor.value() == dividend.value()
+  }
+
+  division = dividend.div_rem_floor(divisor) else panic("the divisor isn't zero")
+  proof division_is_unique(dividend.value(), divisor.value(), division.quotient.value())
+  division.quotient
 }
 
 // The kind of the set of points where the polynomial is zero.
@@ -102,6 +147,20 @@ pub spec fn Quadratic.terms(self) -> Terms {
 
 pub spec fn Terms.times(self, k: Int) -> Terms {
   Terms { a: @a * k, b: @b * k, c: @c * k, d: @d * k, e: @e * k, f: @f * k }
+}
+
+pub spec fn Terms.reduces_to(self, lowest: Terms) -> Bool {
+  if @content() == 0 { lowest == self } else { lowest.times(@content()) == self }
+}
+
+spec fn Terms.content(self) -> Int {
+  euclid(euclid(euclid(euclid(euclid(@f, @e), @d), @c), @b), @a)
+}
+
+spec fn euclid(x: Int, y: Int) -> Int {
+  decreases max(y, -y)
+
+  if y == 0 { x } else { euclid(y, x.floor_mod(y)) }
 }
 
 // The value at the point (x / w, y / w), times w².

@@ -1,0 +1,80 @@
+// A conic as the equation a x² + b xy + c y² + d x + e y + f = 0.
+
+import ./exact
+import ./plane { Problem }
+import ./quadratic { Kind, Quadratic, Terms }
+
+// The coefficients are kept as integers in lowest terms, so an equation and a nonzero multiple of
+// it are the same value.
+pub type Equation { pub readonly coefficients: Quadratic }
+
+pub fn Equation.new(a: Int, b: Int, c: Int, d: Int, e: Int, f: Int) -> Equation {
+  claim result.kind() == Terms { a, b, c, d, e, f }.kind()
+  claim Terms { a, b, c, d, e, f }.reduces_to(result.coefficients.terms())
+
+  Equation.from_big(Quadratic(a, b, c, d, e, f))
+}
+
+// Takes integer coefficients of any size.
+pub fn Equation.from_big(given: Quadratic) -> Equation {
+  claim result.coefficients.terms().kind() == given.terms().kind()
+  claim given.terms().reduces_to(result.coefficients.terms())
+
+  coefficients = given.in_lowest_terms()
+  proof quadratic.reducing_keeps_the_kind(given.terms(), coefficients.terms())
+  Equation { coefficients }
+}
+
+// Takes each float for exactly the number that it holds. 0.1 doesn't hold a tenth, so to classify
+// an equation with decimal coefficients, multiply it up to whole numbers first.
+pub fn Equation.from_floats(a: F64, b: F64, c: F64, d: F64, e: F64, f: F64) -> Equation
+    fails Problem {
+  whole = exact.whole_multiples([a, b, c, d, e, f])
+  Equation.from_big(Quadratic {
+    a: whole[0],
+    b: whole[1],
+    c: whole[2],
+    d: whole[3],
+    e: whole[4],
+    f: whole[5],
+  })
+}
+
+// What the equation describes. This is exact.
+pub fn Equation.kind(self) -> Kind {
+  claim result == @coefficients.terms().kind()
+
+  @coefficients.kind()
+}
+
+pub Equation is Shown {
+  fn text(self) -> Text {
+    Quadratic { a, b, c, d, e, f } = @coefficients
+    var left = ""
+    for (coefficient, variables) in [(a, "x²"), (b, "xy"), (c, "y²"), (d, "x"), (e, "y"), (f, "")] {
+      if coefficient.is_zero() { continue }
+
+      // In lowest terms, the first coefficient is positive.
+      if not left.is_empty() {
+        left.add(if coefficient.negative { " - " } else { " + " })
+      }
+
+      digits = coefficient.magnitude.decimal()
+      if digits != "1" or variables.is_empty() { left.add(digits) }
+      left.add(variables)
+    }
+
+    if left.is_empty() { "0 = 0" } else { "{left} = 0" }
+  }
+}
+
+// The second equation is the first one multiplied by the fraction m / n.
+pub proof fn multiplying_changes_nothing(first: Quadratic, second: Quadratic, m: Int, n: Int) {
+  require m != 0, n != 0, first.terms().times(m) == second.terms().times(n)
+
+  claim Equation.from_big(first) == Equation.from_big(second)
+
+  spec one = Equation.from_big(first).coefficients
+  spec other = Equation.from_big(second).coefficients
+  quadratic.multiples_reduce_alike(first.terms(), second.terms(), m, n, one, other)
+}
