@@ -1,12 +1,22 @@
-// Ellipses and other conics.
+// Ellipses and other conics. README.md lists what each type can do.
+//
+// Angles are in radians, and grow from the x axis toward the y axis.
 
 pub module
 
+import ./src/ellipse
 import ./src/equation
 import ./src/plane
 import ./src/quadratic
 
+pub type Point = plane.Point
+pub type Line = plane.Line
+pub type Bounds = plane.Bounds
 pub type Problem = plane.Problem
+
+pub fn point(x: F64, y: F64) -> Point { plane.point(x, y) }
+
+pub type Ellipse = ellipse.Ellipse
 
 pub type Equation = equation.Equation
 pub type Quadratic = quadratic.Quadratic

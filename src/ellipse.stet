@@ -1,0 +1,79 @@
+// An ellipse as a center and two axes.
+//
+// Every ellipse is a stretched circle. An angle "on" an ellipse is the angle on that circle, before
+// it was stretched, so the point at angle t is (radius_x cos t, radius_y sin t) in its own axes.
+
+import ./plane { Bounds, Line, Point, Problem, direction_at, point }
+
+// `rotation` is the angle from the plane's x axis to the ellipse's own, and `axis` is that
+// direction.
+pub type Ellipse {
+  pub readonly center: Point,
+  pub readonly radius_x: F64,
+  pub readonly radius_y: F64,
+  pub readonly rotation: F64,
+  pub readonly axis: Point,
+}
+
+pub fn Ellipse.new(center: Point, radius_x: F64, radius_y: F64, rotation: F64 = 0.0) -> Ellipse
+    fails Problem {
+  claim if succeeds { result.radius_x == radius_x and result.radius_y == radius_y }
+
+  plane.check_point(center)
+  plane.check_radius(radius_x)
+  plane.check_radius(radius_y)
+  plane.check_finite(rotation)
+  ellipse = Ellipse { center, radius_x, radius_y, rotation, axis: direction_at(rotation) }
+  plane.check_coordinate(ellipse.reach())
+  ellipse
+}
+
+pub fn Ellipse.circle(center: Point, radius: F64) -> Ellipse fails Problem {
+  Ellipse(center, radius, radius)
+}
+
+pub fn Ellipse.major_radius(self) -> F64 { max(@radius_x, @radius_y) }
+pub fn Ellipse.minor_radius(self) -> F64 { min(@radius_x, @radius_y) }
+
+pub fn Ellipse.foci(self) -> (Point, Point) {
+  (major, minor) = (@major_radius(), @minor_radius())
+  major_axis = if @radius_x >= @radius_y { @axis } else { @axis.perpendicular() }
+  offset = major_axis * ((major - minor) * (major + minor)).sqrt()
+  (@center - offset, @center + offset)
+}
+
+pub fn Ellipse.point_at(self, angle: F64) -> Point {
+  require angle.is_finite()
+
+  @center + @stretch(direction_at(angle))
+}
+
+// The tangent at `point_at(angle)`, pointing the way that the angle grows.
+pub fn Ellipse.tangent_at(self, angle: F64) -> Line {
+  require angle.is_finite()
+
+  plane.line_along(@point_at(angle), @stretch(direction_at(angle).perpendicular()))
+}
+
+// The smallest upright rectangle that holds the ellipse.
+pub fn Ellipse.bounds(self) -> Bounds {
+  (first, second) = @half_axes()
+  half = point(first.x.hypot(second.x), first.y.hypot(second.y))
+  Bounds { min: @center - half, max: @center + half }
+}
+
+// The steps from the center to the points at the angles 0 and pi / 2.
+pub fn Ellipse.half_axes(self) -> (Point, Point) {
+  (@axis * @radius_x, @axis.perpendicular() * @radius_y)
+}
+
+// How near a point has to be to the outline to count as on it.
+pub fn Ellipse.tolerance(self) -> F64 { @reach() * plane.relative_tolerance }
+
+// No coordinate of the outline is larger than this.
+fn Ellipse.reach(self) -> F64 { @center.max_abs_component() + @major_radius() }
+
+// Takes a step on the unit circle to the matching step on the ellipse.
+fn Ellipse.stretch(self, step: Point) -> Point {
+  point(step.x * @radius_x, step.y * @radius_y).rotate(@axis)
+}

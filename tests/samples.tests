@@ -1,0 +1,51 @@
+// Random shapes, and plain ways to judge an answer that don't call the code under test.
+
+import conics { Bounds, Ellipse, Point, point }
+import math { pi, tau }
+import random { Rng }
+
+pub fn between(edit rng: Rng, low: F64, high: F64) -> F64 { low + (high - low) * rng.float() }
+
+// Half of what these draw is round, since that's where ties, tangents and shared axes are.
+pub fn any_point(edit rng: Rng) -> Point {
+  drawn = point(between(edit rng, -3.0, 3.0), between(edit rng, -3.0, 3.0))
+  if rng.below(2) == 0 { drawn.map(F64.round) } else { drawn }
+}
+
+pub fn any_angle(edit rng: Rng) -> F64 {
+  if rng.below(2) == 0 { F64(rng.below(9) - 4) * pi / 2.0 } else { between(edit rng, -tau, tau) }
+}
+
+pub fn any_radius(edit rng: Rng) -> F64 {
+  if rng.below(2) == 0 { F64(1 + rng.below(4)) } else { between(edit rng, -4.0, 3.0).exp2() }
+}
+
+pub fn any_ellipse(edit rng: Rng) -> Ellipse {
+  Ellipse(any_point(edit rng), any_radius(edit rng), any_radius(edit rng), any_angle(edit rng))
+}
+
+pub fn distance(from: Point, to: Point) -> F64 { (to.x - from.x).hypot(to.y - from.y) }
+
+pub fn is_at(found: Point, x: F64, y: F64) -> Bool { distance(found, point(x, y)) <= 1e-12 }
+
+// This is negative inside the ellipse, zero on it and positive outside.
+pub fn level(ellipse: Ellipse, position: Point) -> F64 {
+  (dx, dy) = (position.x - ellipse.center.x, position.y - ellipse.center.y)
+  (cos, sin) = (ellipse.rotation.cos(), ellipse.rotation.sin())
+  ((dx * cos + dy * sin) / ellipse.radius_x).hypot((dy * cos - dx * sin) / ellipse.radius_y) - 1.0
+}
+
+pub fn is_on(ellipse: Ellipse, position: Point) -> Bool { level(ellipse, position).abs() <= 1e-10 }
+
+// The first point is repeated at the end.
+pub fn outline(ellipse: Ellipse) -> List<Point> {
+  List.filled_by(1001, step => ellipse.point_at(tau * F64(step) / 1000.0))
+}
+
+// Whether the samples are inside each side, and come as near to it as their spacing allows.
+pub fn is_tight(bounds: Bounds, samples: [Point]) -> Bool {
+  var low = samples[0], high = samples[0]
+  for sample in samples { (low, high) = (low.min(sample), high.max(sample)) }
+  (below, above) = (low - bounds.min, bounds.max - high)
+  [below.x, below.y, above.x, above.y].all(margin => -1e-12 <= margin <= 1e-4)
+}
