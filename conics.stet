@@ -8,6 +8,7 @@ import ./src/ellipse
 import ./src/equation
 import ./src/plane
 import ./src/quadratic
+import ./src/shape
 
 pub type Point = plane.Point
 pub type Line = plane.Line
@@ -21,6 +22,9 @@ pub type Ellipse = ellipse.Ellipse
 pub type Equation = equation.Equation
 pub type Quadratic = quadratic.Quadratic
 pub type Kind = quadratic.Kind
+pub type Shape = shape.Shape
+pub type Parabola = shape.Parabola
+pub type Hyperbola = shape.Hyperbola
 
 // The coefficients as unbounded numbers, for claims.
 pub type Terms = quadratic.Terms

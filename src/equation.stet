@@ -3,6 +3,7 @@
 import ./exact
 import ./plane { Problem }
 import ./quadratic { Kind, Quadratic, Terms }
+import ./shape { Shape, shape_of }
 
 // The coefficients are kept as integers in lowest terms, so an equation and a nonzero multiple of
 // it are the same value.
@@ -45,6 +46,14 @@ pub fn Equation.kind(self) -> Kind {
   claim result == @coefficients.terms().kind()
 
   @coefficients.kind()
+}
+
+// The curve with its position and size. The case is exact, and the numbers in it are rounded. It
+// fails only if one of those would be out of range.
+pub fn Equation.shape(self) -> Shape fails Problem {
+  claim if succeeds { result.kind() == @kind() }
+
+  shape_of(@coefficients)
 }
 
 pub Equation is Shown {
