@@ -20,6 +20,7 @@ pub fn point(x: F64, y: F64) -> Point { plane.point(x, y) }
 pub type Ellipse = ellipse.Ellipse
 
 pub type Equation = equation.Equation
+pub type FivePointFit = equation.FivePointFit
 pub type Quadratic = quadratic.Quadratic
 pub type Kind = quadratic.Kind
 pub type Shape = shape.Shape

@@ -1,7 +1,11 @@
 // A conic as the equation a x² + b xy + c y² + d x + e y + f = 0.
 
-import ./exact
-import ./plane { Problem }
+import arrays
+import big { Integer }
+import ./ellipse { Ellipse }
+import ./exact { Vector }
+import ./plane { Point, Problem }
+import ./projective { Triple, line_pair }
 import ./quadratic { Kind, Quadratic, Terms }
 import ./shape { Shape, shape_of }
 
@@ -39,6 +43,45 @@ pub fn Equation.from_floats(a: F64, b: F64, c: F64, d: F64, e: F64, f: F64) -> E
     e: whole[4],
     f: whole[5],
   })
+}
+
+// Nothing is rounded, so the result describes an ellipse however thin or distant this one is. Its
+// coefficients are large unless the ellipse's numbers are round.
+pub fn Equation.from_ellipse(ellipse: Ellipse) -> Equation {
+  Ellipse { center, axis, radius_x, radius_y, .. } = ellipse
+  numbers = [center.x, center.y, axis.x, axis.y, radius_x, radius_y, 1.0]
+  whole = exact.whole_multiples(numbers) catch _ { panic("an ellipse's numbers are finite") }
+  (origin, along) = (Vector { x: whole[0], y: whole[1] }, Vector { x: whole[2], y: whole[3] })
+  (square_x, square_y, one) = (whole[4].pow(2), whole[5].pow(2), whole[6])
+
+  // In its own axes, it's ry² x² + rx² y² = rx² ry². The last factor allows for the length of
+  // `along`.
+  (x, y) = (coordinate(origin, along, one), coordinate(origin, along.perpendicular(), one))
+  var conic = projective.blend(line_pair(x, x), square_y, line_pair(y, y), square_x)
+  conic.f = conic.f.sub(square_x.mul(square_y).mul(along.dot(along)))
+  Equation.from_big(conic)
+}
+
+// Measures a point along an axis. `origin` has been multiplied by `scale`, and the point hasn't.
+fn coordinate(origin: Vector, axis: Vector, scale: Integer) -> Triple {
+  Triple { x: axis.x.mul(scale), y: axis.y.mul(scale), w: axis.dot(origin).neg() }
+}
+
+// Five points lie on just one conic, unless two are the same or four are in line.
+pub type FivePointFit = unique(Equation) | repeated_point | four_in_line
+
+// The conic that passes exactly through five points.
+pub fn Equation.through(points: [Point; 5]) -> FivePointFit fails Problem {
+  triples = arrays.map(points, triple_of)
+  equation = Equation.from_big(projective.conic_through(triples))
+  if equation.kind() is not :plane { return :unique(equation) }
+  is_repeated = points.any(one => points.count(other => other == one) > 1)
+  if is_repeated { :repeated_point } else { :four_in_line }
+}
+
+fn triple_of(position: Point) -> Triple fails Problem {
+  whole = exact.whole_multiples([position.x, position.y, 1.0])
+  Triple { x: whole[0], y: whole[1], w: whole[2] }
 }
 
 // What the equation describes. This is exact.

@@ -1,16 +1,17 @@
 // Conversions between floats and big integers.
 
-import arrays
 import big { Integer }
 import ./plane { Point, Problem }
 
 const significand_bits = 53
 
 // Multiplies all the numbers by one power of two, so that each is whole. Nothing is rounded.
-pub fn whole_multiples<n>(numbers: [F64; n]) -> [Integer; n] fails Problem {
+pub fn whole_multiples(numbers: [F64]) -> List<Integer> fails Problem {
+  claim if succeeds { result.size == numbers.size }
+
   if not numbers.all(number => number.is_finite()) { fail :not_finite }
-  lowest = arrays.map(numbers, number => number.frexp().1).min() else panic("there are numbers")
-  arrays.map(numbers, number => {
+  lowest = numbers.map(number => number.frexp().1).min() else return []
+  numbers.map(number => {
     (fraction, exponent) = number.frexp()
     significand = Integer.from_float(fraction.ldexp(significand_bits)) else panic("it's finite")
     significand.shl(exponent - lowest)
