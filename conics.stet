@@ -4,6 +4,7 @@
 
 pub module
 
+import ./src/arc
 import ./src/ellipse
 import ./src/equation
 import ./src/plane
@@ -18,6 +19,8 @@ pub type Problem = plane.Problem
 pub fn point(x: F64, y: F64) -> Point { plane.point(x, y) }
 
 pub type Ellipse = ellipse.Ellipse
+
+pub type Arc = arc.Arc
 
 pub type Equation = equation.Equation
 pub type FivePointFit = equation.FivePointFit

@@ -15,7 +15,7 @@ pub const min_radius = 1e-150
 pub const relative_tolerance = 1e-13
 
 // Why a number was refused, or why an answer can't be given.
-pub type Problem = not_finite | out_of_range | radius_not_positive | no_direction
+pub type Problem = not_finite | out_of_range | radius_not_positive | no_direction | sweep_too_large
 
 pub Problem is Shown {
   fn text(self) -> Text {
@@ -24,6 +24,7 @@ pub Problem is Shown {
       :out_of_range => "a coordinate is beyond {max_coordinate}, or a radius is below {min_radius}"
       :radius_not_positive => "a radius is zero or negative"
       :no_direction => "a line's direction is zero"
+      :sweep_too_large => "an arc sweeps more than one turn"
     }
   }
 }
@@ -71,6 +72,11 @@ pub fn direction_at(angle: F64) -> Point {
   if size == 1.5 * pi { return point(0.0, -angle.sign()) }
   if size == 2.0 * pi { return point(1.0, 0.0) }
   point(angle.cos_full_range(), angle.sin_full_range())
+}
+
+// The same direction, as an angle from -pi to pi.
+pub fn principal_angle(angle: F64) -> F64 {
+  if angle.abs() <= pi { angle } else { angle_of(direction_at(angle)) }
 }
 
 // The coordinates of a step along a unit axis, and to the left of it.

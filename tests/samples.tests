@@ -1,6 +1,6 @@
 // Random shapes, and plain ways to judge an answer that don't call the code under test.
 
-import conics { Bounds, Ellipse, Point, point }
+import conics { Arc, Bounds, Ellipse, Point, point }
 import math { pi, tau }
 import random { Rng }
 
@@ -24,6 +24,10 @@ pub fn any_ellipse(edit rng: Rng) -> Ellipse {
   Ellipse(any_point(edit rng), any_radius(edit rng), any_radius(edit rng), any_angle(edit rng))
 }
 
+pub fn any_arc(edit rng: Rng) -> Arc {
+  Arc(any_ellipse(edit rng), any_angle(edit rng), any_angle(edit rng))
+}
+
 pub fn distance(from: Point, to: Point) -> F64 { (to.x - from.x).hypot(to.y - from.y) }
 
 pub fn is_at(found: Point, x: F64, y: F64) -> Bool { distance(found, point(x, y)) <= 1e-12 }
@@ -40,6 +44,10 @@ pub fn is_on(ellipse: Ellipse, position: Point) -> Bool { level(ellipse, positio
 // The first point is repeated at the end.
 pub fn outline(ellipse: Ellipse) -> List<Point> {
   List.filled_by(1001, step => ellipse.point_at(tau * F64(step) / 1000.0))
+}
+
+pub fn path(arc: Arc) -> List<Point> {
+  List.filled_by(1001, step => arc.point_at(F64(step) / 1000.0))
 }
 
 // Whether the samples are inside each side, and come as near to it as their spacing allows.

@@ -1,0 +1,70 @@
+// Part of an ellipse, traced in one direction.
+
+import math { pi, tau }
+import ./ellipse { Ellipse }
+import ./plane { Bounds, Line, Point, Problem, point }
+
+// `sweep` is how far the angle changes, and is negative if it falls. The two ends are stored, and
+// not worked out from the angles, so that arcs which were joined stay joined to the last bit.
+pub type Arc {
+  pub readonly ellipse: Ellipse,
+  pub readonly start_angle: F64,
+  pub readonly sweep: F64,
+  pub readonly start: Point,
+  pub readonly end: Point,
+}
+
+// The sweep is at most one turn either way. The start angle is brought to between -pi and pi.
+pub fn Arc.new(ellipse: Ellipse, start_angle: F64, sweep: F64) -> Arc fails Problem {
+  plane.check_finite(start_angle)
+  plane.check_finite(sweep)
+  if sweep.abs() > tau { fail :sweep_too_large }
+  angle = plane.principal_angle(start_angle)
+  start = ellipse.point_at(angle)
+  end = if sweep.abs() == tau { start } else { ellipse.point_at(angle + sweep) }
+  Arc { ellipse, start_angle: angle, sweep, start, end }
+}
+
+pub fn Arc.is_whole(self) -> Bool { @sweep.abs() == tau }
+
+// `fraction` is a part of the sweep, and not of the length.
+pub fn Arc.point_at(self, fraction: F64) -> Point {
+  require 0.0 <= fraction <= 1.0
+
+  if fraction == 0.0 { return @start }
+  if fraction == 1.0 { return @end }
+  @ellipse.point_at(@angle_at(fraction))
+}
+
+// The tangent at `point_at(fraction)`, pointing the way that the arc runs.
+pub fn Arc.tangent_at(self, fraction: F64) -> Line {
+  require 0.0 <= fraction <= 1.0
+
+  direction = @ellipse.tangent_at(@angle_at(fraction)).direction
+  plane.line_along(@point_at(fraction), direction * @turn())
+}
+
+// The smallest upright rectangle that holds the arc.
+pub fn Arc.bounds(self) -> Bounds {
+  whole = @ellipse.bounds()
+  (first, second) = @ellipse.half_axes()
+  rightmost = plane.angle_of(point(first.x, second.x))
+  topmost = plane.angle_of(point(first.y, second.y))
+  var bounds = Bounds { min: @start.min(@end), max: @start.max(@end) }
+  if @covers(rightmost) { bounds.max.x = max(bounds.max.x, whole.max.x) }
+  if @covers(rightmost + pi) { bounds.min.x = min(bounds.min.x, whole.min.x) }
+  if @covers(topmost) { bounds.max.y = max(bounds.max.y, whole.max.y) }
+  if @covers(topmost + pi) { bounds.min.y = min(bounds.min.y, whole.min.y) }
+  bounds
+}
+
+fn Arc.angle_at(self, fraction: F64) -> F64 { @start_angle + @sweep * fraction }
+
+fn Arc.turn(self) -> F64 {
+  if @sweep < 0.0 { -1.0 } else { 1.0 }
+}
+
+// How far the arc would have to sweep to reach an angle, from 0 up to one turn.
+fn Arc.sweep_to(self, angle: F64) -> F64 { ((angle - @start_angle) * @turn()).floor_mod(tau) }
+
+fn Arc.covers(self, angle: F64) -> Bool { @sweep_to(angle) <= @sweep.abs() }

@@ -1,0 +1,38 @@
+import conics { Arc, Bounds, Ellipse, Line, point }
+import math { pi, tau }
+import random
+import ./samples { any_arc, is_tight, path }
+
+fn oval() -> Ellipse { Ellipse(point(0, 0), 2, 1) }
+
+test "an arc with a negative sweep runs backward" {
+  arc = Arc(oval(), 0, -pi)
+  expect arc.start == point(2, 0) and arc.point_at(0.5) == point(0, -1) and arc.end == point(-2, 0)
+  expect arc.tangent_at(0.5) == Line(point(0, -1), point(-1, 0))
+  expect arc.bounds() == Bounds { min: point(-2, -1), max: point(2, 0) }
+}
+
+test "an arc may be a whole turn, or a single point" {
+  whole = Arc(oval(), each(1.0, 1e300), each(tau, -tau))
+  expect whole.start == whole.end and whole.bounds() == oval().bounds()
+  empty = Arc(oval(), 1, 0)
+  expect empty.bounds() == Bounds { min: empty.start, max: empty.start }
+}
+
+expect Arc(oval(), 1.5 * pi, 1).start_angle == -0.5 * pi
+expect Arc(oval(), 0, 6.3) fails :sweep_too_large
+expect Arc(oval(), 0, F64.nan()) fails :not_finite
+
+test "bounds hold the arc, which reaches each side" (seed: u64) {
+  var rng = random.new(seed)
+  arc = any_arc(edit rng)
+  expect is_tight(arc.bounds(), path(arc))
+  expect arc.bounds().contains(arc.start) and arc.bounds().contains(arc.end)
+}
+
+test "a tangent points the way that the arc is moving" (seed: u64) {
+  var rng = random.new(seed)
+  arc = any_arc(edit rng)
+  step = arc.point_at(0.4) - arc.point_at(0.2)
+  expect arc.tangent_at(0.3).direction.dot(step).is_near(step.length(), 1e-12)
+}
