@@ -21,6 +21,9 @@ pub fn point(x: F64, y: F64) -> Point { plane.point(x, y) }
 pub type Ellipse = ellipse.Ellipse
 
 pub type Arc = arc.Arc
+pub type EndpointArc = arc.EndpointArc
+pub type ArcFit = arc.ArcFit
+pub type EndpointForm = arc.EndpointForm
 
 pub type Equation = equation.Equation
 pub type FivePointFit = equation.FivePointFit

@@ -1,5 +1,7 @@
 // Part of an ellipse, traced in one direction.
 
+part arc/endpoints
+
 import math { pi, tau }
 import ./ellipse { Ellipse }
 import ./plane { Bounds, Line, Point, Problem, point }

@@ -1,0 +1,120 @@
+// An arc given by its two ends, as in an SVG path.
+
+part of arc
+
+// Up to four arcs with these radii join the two ends. `is_large` picks one of more than half a
+// turn, and `is_positive` one whose angle grows. They're SVG's large-arc and sweep flags.
+pub data EndpointArc {
+  start: Point,
+  end: Point,
+  radius_x: F64,
+  radius_y: F64,
+  rotation: F64 = 0.0,
+  is_large: Bool = false,
+  is_positive: Bool = true,
+}
+
+pub type ArcFit =
+  | fits(Arc)
+  | enlarged(Arc, F64)  // Both radii had to be multiplied by this factor. The arc is half a turn.
+  | segment(Point, Point)  // A radius is zero.
+  | point(Point)  // The two ends are the same.
+
+// Finds the arc's center and angles. As in SVG, the sign of a radius is ignored.
+pub fn EndpointArc.fit(self) -> ArcFit fails Problem {
+  claim if succeeds {
+    match result {
+      :fits(arc) => @has_ends_of(arc)
+        and arc.ellipse.radius_x == @radius_x.abs()
+        and arc.ellipse.radius_y == @radius_y.abs()
+      :enlarged(arc, factor) => @has_ends_of(arc)
+        and factor > 1.0
+        and arc.ellipse.radius_x == @radius_x.abs() * factor
+        and arc.ellipse.radius_y == @radius_y.abs() * factor
+      :segment(start, end) =>
+        start == @start and end == @end and (@radius_x == 0.0 or @radius_y == 0.0)
+      :point(only) => only == @start and only == @end
+    }
+  }
+
+  plane.check_point(@start)
+  plane.check_point(@end)
+  plane.check_point(point(@radius_x, @radius_y))
+  plane.check_finite(@rotation)
+  if @start == @end { return :point(@start) }
+  if @radius_x == 0.0 or @radius_y == 0.0 { return :segment(@start, @end) }
+
+  (radius_x, radius_y) = (@radius_x.abs(), @radius_y.abs())
+  plane.check_radius(radius_x)
+  plane.check_radius(radius_y)
+  chord = @chord_on_circle(radius_x, radius_y)
+  factor = chord.half_length
+  if factor > 1.0 {
+    diameter = Chord { ..chord, half_length: 1.0 }
+    return :enlarged(@arc_over(diameter, radius_x * factor, radius_y * factor), factor)
+  }
+
+  :fits(@arc_over(chord, radius_x, radius_y))
+}
+
+spec fn EndpointArc.has_ends_of(self, arc: Arc) -> Bool { arc.start == @start and arc.end == @end }
+
+// The step from one end to the other, once the ellipse has been shrunk to the unit circle.
+data Chord { direction: Point, half_length: F64 }
+
+fn EndpointArc.chord_on_circle(self, radius_x: F64, radius_y: F64) -> Chord {
+  heading = plane.unit(@end - @start) else panic("the ends differ")
+  shrunk = plane.resolve(heading, plane.direction_at(@rotation)) / point(radius_x, radius_y)
+  (needed, available) = (plane.norm(@end - @start) / 2.0, 1.0 / plane.norm(shrunk))
+
+  // A chord that's a diameter but for rounding is taken as one. Otherwise an error of 1e-16 would
+  // either be reported as an enlargement, or move the center by its square root, 1e-8.
+  rounding = 8.0 * F64.epsilon() * max(@start.max_abs_component(), @end.max_abs_component())
+  is_diameter = needed.is_near(available, rounding)
+  Chord {
+    direction: shrunk * available,
+    half_length: if is_diameter { 1.0 } else { needed / available },
+  }
+}
+
+fn EndpointArc.arc_over(self, chord: Chord, radius_x: F64, radius_y: F64) -> Arc fails Problem {
+  half = chord.half_length
+  depth = ((1.0 - half) * (1.0 + half)).sqrt()
+  side = if @is_large == @is_positive { -1.0 } else { 1.0 }
+  to_center = chord.direction.perpendicular() * (side * depth)
+  offset = (to_center * point(radius_x, radius_y)).rotate(plane.direction_at(@rotation))
+  short_way = 2.0 * half.atan2(depth)
+  size = if @is_large { tau - short_way } else { short_way }
+  Arc {
+    ellipse: Ellipse((@start + @end) / 2.0 + offset, radius_x, radius_y, @rotation),
+    start_angle: plane.angle_of(-(to_center + chord.direction * half)),
+    sweep: if @is_positive { size } else { -size },
+    start: @start,
+    end: @end,
+  }
+}
+
+pub type EndpointForm =
+  | single(EndpointArc)
+  // The arc is closed, or so nearly that its ends can't place it.
+  | halves(EndpointArc, EndpointArc)
+  | point(Point)  // The arc has no length.
+
+// Ends that are a small angle apart place the center to about 1e-16 divided by that angle. Below
+// this gap, two halves place it better.
+const nearly_closed = 1e-7
+
+pub fn Arc.to_endpoints(self) -> EndpointForm {
+  size = @sweep.abs()
+  if tau - size < nearly_closed or (size > pi and @start == @end) {
+    middle = @point_at(0.5)
+    return :halves(@between(@start, middle, false), @between(middle, @end, false))
+  }
+
+  if @start == @end { :point(@start) } else { :single(@between(@start, @end, size > pi)) }
+}
+
+fn Arc.between(self, start: Point, end: Point, is_large: Bool) -> EndpointArc {
+  Ellipse { radius_x, radius_y, rotation, .. } = @ellipse
+  EndpointArc { start, end, radius_x, radius_y, rotation, is_large, is_positive: @sweep >= 0.0 }
+}
