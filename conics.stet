@@ -10,20 +10,24 @@ import ./src/equation
 import ./src/plane
 import ./src/quadratic
 import ./src/shape
+import ./src/transform
 
 pub type Point = plane.Point
 pub type Line = plane.Line
 pub type Bounds = plane.Bounds
+pub type Transform = transform.Transform
 pub type Problem = plane.Problem
 
 pub fn point(x: F64, y: F64) -> Point { plane.point(x, y) }
 
 pub type Ellipse = ellipse.Ellipse
+pub type EllipseImage = ellipse.EllipseImage
 
 pub type Arc = arc.Arc
 pub type EndpointArc = arc.EndpointArc
 pub type ArcFit = arc.ArcFit
 pub type EndpointForm = arc.EndpointForm
+pub type ArcImage = arc.ArcImage
 
 pub type Equation = equation.Equation
 pub type FivePointFit = equation.FivePointFit

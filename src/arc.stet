@@ -1,10 +1,11 @@
 // Part of an ellipse, traced in one direction.
 
-part arc/endpoints
+part arc/endpoints, arc/image
 
 import math { pi, tau }
 import ./ellipse { Ellipse }
 import ./plane { Bounds, Line, Point, Problem, point }
+import ./transform { Transform }
 
 // `sweep` is how far the angle changes, and is negative if it falls. The two ends are stored, and
 // not worked out from the angles, so that arcs which were joined stay joined to the last bit.
