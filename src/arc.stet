@@ -1,9 +1,9 @@
 // Part of an ellipse, traced in one direction.
 
-part arc/endpoints, arc/image
+part arc/endpoints, arc/image, arc/nearest
 
 import math { pi, tau }
-import ./ellipse { Ellipse }
+import ./ellipse { Candidate, Ellipse, Nearest }
 import ./plane { Bounds, Line, Point, Problem, point }
 import ./transform { Transform }
 
@@ -27,8 +27,6 @@ pub fn Arc.new(ellipse: Ellipse, start_angle: F64, sweep: F64) -> Arc fails Prob
   end = if sweep.abs() == tau { start } else { ellipse.point_at(angle + sweep) }
   Arc { ellipse, start_angle: angle, sweep, start, end }
 }
-
-pub fn Arc.is_whole(self) -> Bool { @sweep.abs() == tau }
 
 // `fraction` is a part of the sweep, and not of the length.
 pub fn Arc.point_at(self, fraction: F64) -> Point {

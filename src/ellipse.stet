@@ -3,8 +3,9 @@
 // Every ellipse is a stretched circle. An angle "on" an ellipse is the angle on that circle, before
 // it was stretched, so the point at angle t is (radius_x cos t, radius_y sin t) in its own axes.
 
-part ellipse/image
+part ellipse/image, ellipse/nearest
 
+import ./normals
 import ./plane { Bounds, Line, Point, Problem, direction_at, point }
 import ./transform { PrincipalAxes, Transform }
 
@@ -80,3 +81,8 @@ fn Ellipse.reach(self) -> F64 { @center.max_abs_component() + @major_radius() }
 fn Ellipse.stretch(self, step: Point) -> Point {
   point(step.x * @radius_x, step.y * @radius_y).rotate(@axis)
 }
+
+// A position in the ellipse's own axes.
+fn Ellipse.local(self, position: Point) -> Point { plane.resolve(position - @center, @axis) }
+
+fn Ellipse.radii(self) -> Point { point(@radius_x, @radius_y) }
