@@ -23,6 +23,8 @@ pub fn point(x: F64, y: F64) -> Point { plane.point(x, y) }
 pub type Ellipse = ellipse.Ellipse
 pub type EllipseImage = ellipse.EllipseImage
 pub type Nearest = ellipse.Nearest
+pub type Tangents = ellipse.Tangents
+pub type Meeting = ellipse.Meeting
 
 pub type Arc = arc.Arc
 pub type EndpointArc = arc.EndpointArc

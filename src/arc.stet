@@ -1,9 +1,9 @@
 // Part of an ellipse, traced in one direction.
 
-part arc/endpoints, arc/image, arc/nearest
+part arc/endpoints, arc/image, arc/meetings, arc/nearest
 
 import math { pi, tau }
-import ./ellipse { Candidate, Ellipse, Nearest }
+import ./ellipse { Candidate, Ellipse, Meeting, Nearest }
 import ./plane { Bounds, Line, Point, Problem, point }
 import ./transform { Transform }
 

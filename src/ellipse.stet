@@ -3,7 +3,7 @@
 // Every ellipse is a stretched circle. An angle "on" an ellipse is the angle on that circle, before
 // it was stretched, so the point at angle t is (radius_x cos t, radius_y sin t) in its own axes.
 
-part ellipse/image, ellipse/nearest
+part ellipse/image, ellipse/lines, ellipse/nearest
 
 import ./normals
 import ./plane { Bounds, Line, Point, Problem, direction_at, point }
@@ -56,7 +56,11 @@ pub fn Ellipse.point_at(self, angle: F64) -> Point {
 pub fn Ellipse.tangent_at(self, angle: F64) -> Line {
   require angle.is_finite()
 
-  plane.line_along(@point_at(angle), @stretch(direction_at(angle).perpendicular()))
+  @tangent_toward(direction_at(angle))
+}
+
+fn Ellipse.tangent_toward(self, on_circle: Point) -> Line {
+  plane.line_along(@center + @stretch(on_circle), @stretch(on_circle.perpendicular()))
 }
 
 // The smallest upright rectangle that holds the ellipse.
@@ -81,6 +85,9 @@ fn Ellipse.reach(self) -> F64 { @center.max_abs_component() + @major_radius() }
 fn Ellipse.stretch(self, step: Point) -> Point {
   point(step.x * @radius_x, step.y * @radius_y).rotate(@axis)
 }
+
+// Undoes `stretch`.
+fn Ellipse.shrink(self, step: Point) -> Point { plane.resolve(step, @axis) / @radii() }
 
 // A position in the ellipse's own axes.
 fn Ellipse.local(self, position: Point) -> Point { plane.resolve(position - @center, @axis) }

@@ -1,0 +1,51 @@
+// Where lines and other arcs meet an arc.
+
+part of arc
+
+// The tangents that pass through a point. Each line's `point` is where it touches, and its
+// direction is the way that the arc runs.
+pub fn Arc.tangents_from(self, viewer: Point) -> List<Line> fails Problem {
+  tangents: List<Line> = match @ellipse.tangents_from(viewer) {
+    :inside => []
+    :on_outline(only) => [only]
+    :outside(first, second) => [first, second]
+  }
+
+  touching = tangents.filter(tangent => @includes(tangent.point, @ellipse.tolerance()))
+  touching.map(tangent => plane.line_along(tangent.point, tangent.direction * @turn()))
+}
+
+// The meetings are in order along the line.
+pub fn Arc.intersect_line(self, line: Line) -> List<Meeting> {
+  claim result.size <= 2
+
+  tolerance = @ellipse.tolerance_with(line)
+  ends = [@start, @end].filter(end => line.direction.cross(end - line.point).abs() <= tolerance)
+  restrict(@ellipse.intersect_line(line), ends, position => @includes(position, tolerance))
+}
+
+// Keeps those meetings of two whole curves that are on the parts in question. `ends` has the parts'
+// ends that are on both, and each stands in for the meeting that's nearest to it. At a shallow
+// angle, rounding can slide a meeting well past an end, and a joint would then be lost.
+fn restrict(meetings: [Meeting], ends: [Point], is_on_parts: fn(Point) -> Bool) -> List<Meeting> {
+  claim result.size <= meetings.size
+
+  meetings.filter_map(meeting => {
+    joint =
+      ends.first_where(end => meetings.min_by(other => plane.norm(other.point() - end)) == meeting)
+    if joint is some(end) { return some(moved_to(meeting, end)) }
+    if is_on_parts(meeting.point()) { some(meeting) } else { none }
+  })
+}
+
+fn moved_to(meeting: Meeting, position: Point) -> Meeting {
+  match meeting {
+    :crossing(_) => :crossing(position)
+    :touching(_) => :touching(position)
+  }
+}
+
+// Whether a point on the ellipse, or just beside it, belongs to this part of it.
+fn Arc.includes(self, position: Point, tolerance: F64) -> Bool {
+  @gap_to(position) <= @ellipse.gap_to(position) + tolerance
+}

@@ -1,0 +1,55 @@
+// Lines that touch or cross an ellipse.
+
+part of ellipse
+
+// Each line's `point` is where it touches.
+pub type Tangents =
+  | inside  // No tangent passes through a point inside.
+  | on_outline(Line)
+  | outside(Line, Line)  // The first points away from the given point, and the second toward it.
+
+// The tangents that pass through a point.
+pub fn Ellipse.tangents_from(self, viewer: Point) -> Tangents fails Problem {
+  if @distance_to(viewer) <= @tolerance() { return :on_outline(@tangent_at(@nearest_foot(viewer))) }
+  shrunk = @shrink(viewer - @center)
+  length = plane.norm(shrunk)
+  if length <= 1.0 { return :inside }
+  (left, right) = chord_ends(shrunk / length, 1.0 / length)
+  :outside(@tangent_toward(left), @tangent_toward(right))
+}
+
+// A point that two curves share. Where they're touching, neither passes to the other's other side.
+pub type Meeting = crossing(Point) | touching(Point)
+
+pub fn Meeting.point(self) -> Point {
+  match self {
+    :crossing(position) | :touching(position) => position
+  }
+}
+
+// The meetings are in order along the line.
+pub fn Ellipse.intersect_line(self, line: Line) -> List<Meeting> {
+  claim result.size <= 2
+
+  // Across the line, the ellipse reaches `extent` from its center, and the line is at `offset`.
+  normal = line.direction.perpendicular()
+  farthest = plane.resolve(normal, @axis) * @radii()
+  (extent, offset) = (plane.norm(farthest), normal.dot(line.point - @center))
+  if offset.abs().is_near(extent, @tolerance_with(line)) {
+    return [:touching(@center + @stretch(farthest / extent.copysign(offset)))]
+  }
+
+  if offset.abs() > extent { return [] }
+  (left, right) = chord_ends(farthest / extent, offset / extent)
+  [:crossing(@center + @stretch(left)), :crossing(@center + @stretch(right))]
+}
+
+internal fn Ellipse.tolerance_with(self, line: Line) -> F64 {
+  max(@tolerance(), line.point.max_abs_component() * plane.relative_tolerance)
+}
+
+// The ends of the unit circle's chord that's `offset` from the center along a unit `normal`.
+fn chord_ends(normal: Point, offset: F64) -> (Point, Point) {
+  half = normal.perpendicular() * ((1.0 - offset) * (1.0 + offset)).sqrt()
+  (normal * offset + half, normal * offset - half)
+}
