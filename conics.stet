@@ -25,6 +25,7 @@ pub type EllipseImage = ellipse.EllipseImage
 pub type Nearest = ellipse.Nearest
 pub type Tangents = ellipse.Tangents
 pub type Meeting = ellipse.Meeting
+pub type EllipseIntersection = ellipse.EllipseIntersection
 
 pub type Arc = arc.Arc
 pub type EndpointArc = arc.EndpointArc

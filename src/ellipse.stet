@@ -3,10 +3,12 @@
 // Every ellipse is a stretched circle. An angle "on" an ellipse is the angle on that circle, before
 // it was stretched, so the point at angle t is (radius_x cos t, radius_y sin t) in its own axes.
 
-part ellipse/image, ellipse/lines, ellipse/nearest
+part ellipse/image, ellipse/intersection, ellipse/lines, ellipse/nearest
 
+import math { pi, tau }
 import ./normals
 import ./plane { Bounds, Line, Point, Problem, direction_at, point }
+import ./roots { Sample, rising_root }
 import ./transform { PrincipalAxes, Transform }
 
 // `rotation` is the angle from the plane's x axis to the ellipse's own, and `axis` is that

@@ -56,17 +56,17 @@ fn Folded.unfold(self, angle: F64) -> F64 {
 }
 
 fn Folded.minimum(self, low: F64, high: F64) -> F64 {
-  rising_root(low, high, angle => @rate(angle, 1))
+  rising_root(low, high, angle => @rate(angle))
 }
 
 fn Folded.maximum(self, low: F64, high: F64) -> F64 {
-  rising_root(low, high, angle => @rate(angle, -1))
+  rising_root(low, high, angle => -@rate(angle))
 }
 
-fn Folded.rate(self, angle: F64, sign: F64) -> Sample {
+fn Folded.rate(self, angle: F64) -> Sample {
   Point { x: cos, y: sin } = plane.direction_at(angle)
   Sample {
-    value: sign * (@pull.x * sin - @pull.y * cos - @stretch * sin * cos),
-    slope: sign * (@pull.x * cos + @pull.y * sin - @stretch * (cos * cos - sin * sin)),
+    value: @pull.x * sin - @pull.y * cos - @stretch * sin * cos,
+    slope: @pull.x * cos + @pull.y * sin - @stretch * (cos * cos - sin * sin),
   }
 }

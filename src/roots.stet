@@ -10,6 +10,8 @@ const precision = 5e-16
 
 pub data Sample { value: F64, slope: F64 }
 
+pub Sample is vector
+
 // The function is negative just after `low`, and positive just before `high`. It may be zero at
 // either, and the caller's word about the signs is taken over what rounding makes of them.
 pub fn rising_root(low: F64, high: F64, sample_at: fn(F64) -> Sample) -> F64 {

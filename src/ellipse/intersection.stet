@@ -1,0 +1,158 @@
+// Where two ellipses meet.
+//
+// One of them, the walker, is traced in coordinates where the other, the host, is the unit circle.
+// Its distance from the origin has at most four turning points there. Between two of those it can
+// cross the host only once, and it can only touch the host at one of them. So the side that each
+// turning point is on settles how many meetings there are, and of what kind, before any is located.
+
+part of ellipse
+
+pub type EllipseIntersection =
+  | meets(List<Meeting>)  // There are one to four, in order round the outline.
+  | apart
+  | inside     // The first ellipse is inside the second.
+  | surrounds  // The second is inside the first.
+  | same
+
+// A stretch where the outlines stay within their tolerance of each other counts as one meeting.
+pub fn Ellipse.intersect(self, other: Ellipse) -> EllipseIntersection {
+  claim if result is :meets(meetings) { 1 <= meetings.size <= 4 }
+
+  // The wider one is the host, since shrinking it magnifies errors less, and it can't be inside the
+  // other. The rest of the key makes the meetings the same whichever ellipse is given first.
+  if @order_key() <= other.order_key() { return Walk(self, other).outcome() }
+  outcome = Walk(other, self).outcome()
+  if outcome is :inside { :surrounds } else { outcome }
+}
+
+fn Ellipse.order_key(self) -> (F64, F64, F64, F64, F64, F64) {
+  (@minor_radius(), @radius_x, @radius_y, @rotation, @center.x, @center.y)
+}
+
+// In the host's coordinates, the walker is the curve center + first cos t + second sin t.
+type Walk {
+  walker: Ellipse,
+  host: Ellipse,
+  tolerance: F64,
+  center: Point,
+  first: Point,
+  second: Point,
+}
+
+type Side = inside | on_outline | outside
+
+// An angle on the walker, and the side of the host that its point is on.
+type Station { angle: F64, side: Side }
+
+fn Station.is_clear(self) -> Bool { @side is not :on_outline }
+
+fn Station.a_lap_later(self) -> Station { Station { ..self, angle: @angle + tau } }
+
+const vertex_angles: [F64; 4] = [0.0, 0.5 * pi, pi, 1.5 * pi]
+
+fn Walk.new(walker: Ellipse, host: Ellipse) -> Walk {
+  (first, second) = walker.half_axes()
+  Walk {
+    walker,
+    host,
+    tolerance: max(walker.tolerance(), host.tolerance()),
+    center: host.shrink(walker.center - host.center),
+    first: host.shrink(first),
+    second: host.shrink(second),
+  }
+}
+
+fn Walk.outcome(self) -> EllipseIntersection {
+  claim if result is :meets(meetings) { 1 <= meetings.size <= 4 }
+
+  stations = @stations()
+  if not stations.any(Station.is_clear) {
+    is_mutual = vertex_angles.all(angle => @walker.gap_to(@host.point_at(angle)) <= @tolerance)
+
+    // If it isn't, the walker is a speck or a sliver that lies on the host's outline.
+    return if is_mutual { :same } else { :meets([:touching(@walker.point_at(0))]) }
+  }
+
+  meetings = @meetings(stations)
+  if not meetings.is_empty() { return :meets(meetings) }
+  if stations[0].side is :inside { :inside } else { :apart }
+}
+
+// Their angles rise, and span no more than a turn.
+fn Walk.stations(self) -> List<Station> {
+  claim result.count(Station.is_clear) <= 4
+
+  turns = @turning_angles()
+  var stations = turns.map(angle => @station(angle))
+
+  // A thin host's coordinates hide distances along it. So a turning point can be on the outline
+  // while a tip beside it is well clear, and then the tip has to count in its place.
+  for vertex in vertex_angles {
+    if stations.count(Station.is_clear) >= turns.size { break }
+    tip = @station(turns[0] + (vertex - turns[0]).floor_mod(tau))
+    place = stations.partition_point(station => station.angle <= tip.angle)
+    next = stations.get(place) else stations[0].a_lap_later()
+    if tip.is_clear() and tip.side != stations[place - 1].side and tip.side != next.side {
+      stations.insert(place, tip)
+    }
+  }
+
+  stations
+}
+
+fn Walk.turning_angles(self) -> List<F64> {
+  claim 2 <= result.size <= 4
+
+  axes = transform.principal_axes(@first, @second) else panic("a ratio of radii can't underflow")
+
+  // A negative minor radius mirrors the curve, which is the same as mirroring the origin.
+  origin = plane.resolve(-@center, axes.direction) * point(1, 1.0.copysign(axes.minor))
+  feet = normals.feet(point(axes.major, axes.minor.abs()), origin)
+  feet.map(angle => angle + axes.phase).sorted_by(angle => angle)
+}
+
+fn Walk.station(self, angle: F64) -> Station {
+  if @host.gap_to(@walker.point_at(angle)) <= @tolerance {
+    return Station { angle, side: :on_outline }
+  }
+
+  Station { angle, side: if @height(angle).value < 0.0 { :inside } else { :outside } }
+}
+
+// Finds the meeting, if any, between each station that's clear of the host and the next such.
+fn Walk.meetings(self, stations: [Station]) -> List<Meeting> {
+  claim result.size <= stations.count(Station.is_clear)
+
+  two_laps = stations + stations.map(Station.a_lap_later)
+  var meetings = List<Meeting>()
+  for index, from in stations {
+    invariant meetings.size <= stations[..index].count(Station.is_clear)
+
+    if not from.is_clear() { continue }
+    ahead = two_laps[index + 1..]
+    passed = ahead.find_where(Station.is_clear) else panic("`from` comes round again")
+    if ahead[passed].side != from.side {
+      meetings.push(:crossing(@crossing_between(from, ahead[passed])))
+    } else if passed > 0 {
+      // Both sides of a walker that's thinner than the tolerance can touch in one place.
+      touch = @walker.point_at(ahead[passed / 2].angle)
+      is_new = meetings.all(earlier => plane.norm(earlier.point() - touch) > 2.0 * @tolerance)
+      if is_new { meetings.push(:touching(touch)) }
+    }
+  }
+
+  meetings
+}
+
+fn Walk.crossing_between(self, from: Station, to: Station) -> Point {
+  sign = if from.side is :inside { 1.0 } else { -1.0 }
+  @walker.point_at(rising_root(from.angle, to.angle, angle => @height(angle) * sign))
+}
+
+// How far the walker is outside the unit circle.
+fn Walk.height(self, angle: F64) -> Sample {
+  turn = direction_at(angle)
+  position = @center + @first * turn.x + @second * turn.y
+  length = plane.norm(position)
+  Sample { value: length - 1.0, slope: (position / length).dot(@second * turn.x - @first * turn.y) }
+}
