@@ -32,6 +32,7 @@ pub type EndpointArc = arc.EndpointArc
 pub type ArcFit = arc.ArcFit
 pub type EndpointForm = arc.EndpointForm
 pub type ArcImage = arc.ArcImage
+pub type ArcIntersection = arc.ArcIntersection
 
 pub type Equation = equation.Equation
 pub type FivePointFit = equation.FivePointFit

@@ -1,6 +1,6 @@
 // Part of an ellipse, traced in one direction.
 
-part arc/endpoints, arc/image, arc/meetings, arc/nearest
+part arc/endpoints, arc/image, arc/intersection, arc/meetings, arc/nearest
 
 import math { pi, tau }
 import ./ellipse { Candidate, Ellipse, Meeting, Nearest }
@@ -57,6 +57,14 @@ pub fn Arc.bounds(self) -> Bounds {
   if @covers(topmost) { bounds.max.y = max(bounds.max.y, whole.max.y) }
   if @covers(topmost + pi) { bounds.min.y = min(bounds.min.y, whole.min.y) }
   bounds
+}
+
+// An arc that was moved in from far away keeps the rounding errors that it had there, so its ends
+// can be farther from its ellipse than that would allow.
+fn Arc.tolerance(self) -> F64 {
+  start_error = plane.norm(@ellipse.point_at(@start_angle) - @start)
+  end_error = plane.norm(@ellipse.point_at(@angle_at(1)) - @end)
+  max(@ellipse.tolerance(), 4.0 * max(start_error, end_error))
 }
 
 fn Arc.angle_at(self, fraction: F64) -> F64 { @start_angle + @sweep * fraction }

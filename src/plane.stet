@@ -64,13 +64,14 @@ pub fn unit(step: Point) -> Point? {
 
 pub fn angle_of(step: Point) -> F64 { step.y.atan2(step.x) }
 
-// The cosine and sine of an angle. Quarter turns are exact, so that upright shapes stay upright.
+// The cosine and sine of an angle. Up to two turns, each quarter is exact, so that upright shapes
+// stay upright.
 pub fn direction_at(angle: F64) -> Point {
-  size = angle.abs()
-  if size == 0.5 * pi { return point(0.0, angle.sign()) }
-  if size == pi { return point(-1.0, 0.0) }
-  if size == 1.5 * pi { return point(0.0, -angle.sign()) }
-  if size == 2.0 * pi { return point(1.0, 0.0) }
+  if (angle * (2.0 / pi)).round().to_int(-8, 8) is some(count)
+      and F64(count) * (pi / 2.0) == angle {
+    return [point(1, 0), point(0, 1), point(-1, 0), point(0, -1)][count.floor_mod(4)]
+  }
+
   point(angle.cos_full_range(), angle.sin_full_range())
 }
 
@@ -90,6 +91,8 @@ pub fn Line.new(through: Point, direction: Point) -> Line fails Problem {
   if not direction.is_finite() { fail :not_finite }
   Line { point: through, direction: unit(direction) else fail :no_direction }
 }
+
+internal fn Line.tolerance(self) -> F64 { @point.max_abs_component() * relative_tolerance }
 
 // For a line that the package has worked out from values that it has already checked.
 pub fn line_along(through: Point, direction: Point) -> Line {

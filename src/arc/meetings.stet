@@ -1,4 +1,4 @@
-// Where lines and other arcs meet an arc.
+// Lines that touch or cross an arc, and which meetings of its ellipse belong to it.
 
 part of arc
 
@@ -19,14 +19,17 @@ pub fn Arc.tangents_from(self, viewer: Point) -> List<Line> fails Problem {
 pub fn Arc.intersect_line(self, line: Line) -> List<Meeting> {
   claim result.size <= 2
 
-  tolerance = @ellipse.tolerance_with(line)
-  ends = [@start, @end].filter(end => line.direction.cross(end - line.point).abs() <= tolerance)
-  restrict(@ellipse.intersect_line(line), ends, position => @includes(position, tolerance))
+  tolerance = max(@tolerance(), line.tolerance())
+  ends =
+    [@start, @end].filter(end => line.direction.cross(end - line.point).abs() <= tolerance / 2.0)
+  all = @ellipse.intersect_line_within(line, tolerance)
+  restrict(all, ends, position => @includes(position, tolerance))
 }
 
 // Keeps those meetings of two whole curves that are on the parts in question. `ends` has the parts'
 // ends that are on both, and each stands in for the meeting that's nearest to it. At a shallow
 // angle, rounding can slide a meeting well past an end, and a joint would then be lost.
+// Callers choose ends by half the tolerance, so that each is sure to have a meeting of its own.
 fn restrict(meetings: [Meeting], ends: [Point], is_on_parts: fn(Point) -> Bool) -> List<Meeting> {
   claim result.size <= meetings.size
 

@@ -18,10 +18,16 @@ pub type EllipseIntersection =
 pub fn Ellipse.intersect(self, other: Ellipse) -> EllipseIntersection {
   claim if result is :meets(meetings) { 1 <= meetings.size <= 4 }
 
+  @intersect_within(other, max(@tolerance(), other.tolerance()))
+}
+
+internal fn Ellipse.intersect_within(self, other: Ellipse, tolerance: F64) -> EllipseIntersection {
+  claim if result is :meets(meetings) { 1 <= meetings.size <= 4 }
+
   // The wider one is the host, since shrinking it magnifies errors less, and it can't be inside the
   // other. The rest of the key makes the meetings the same whichever ellipse is given first.
-  if @order_key() <= other.order_key() { return Walk(self, other).outcome() }
-  outcome = Walk(other, self).outcome()
+  if @order_key() <= other.order_key() { return Walk(self, other, tolerance).outcome() }
+  outcome = Walk(other, self, tolerance).outcome()
   if outcome is :inside { :surrounds } else { outcome }
 }
 
@@ -50,12 +56,12 @@ fn Station.a_lap_later(self) -> Station { Station { ..self, angle: @angle + tau 
 
 const vertex_angles: [F64; 4] = [0.0, 0.5 * pi, pi, 1.5 * pi]
 
-fn Walk.new(walker: Ellipse, host: Ellipse) -> Walk {
+fn Walk.new(walker: Ellipse, host: Ellipse, tolerance: F64) -> Walk {
   (first, second) = walker.half_axes()
   Walk {
     walker,
     host,
-    tolerance: max(walker.tolerance(), host.tolerance()),
+    tolerance,
     center: host.shrink(walker.center - host.center),
     first: host.shrink(first),
     second: host.shrink(second),

@@ -31,21 +31,23 @@ pub fn Meeting.point(self) -> Point {
 pub fn Ellipse.intersect_line(self, line: Line) -> List<Meeting> {
   claim result.size <= 2
 
+  @intersect_line_within(line, max(@tolerance(), line.tolerance()))
+}
+
+internal fn Ellipse.intersect_line_within(self, line: Line, tolerance: F64) -> List<Meeting> {
+  claim result.size <= 2
+
   // Across the line, the ellipse reaches `extent` from its center, and the line is at `offset`.
   normal = line.direction.perpendicular()
   farthest = plane.resolve(normal, @axis) * @radii()
   (extent, offset) = (plane.norm(farthest), normal.dot(line.point - @center))
-  if offset.abs().is_near(extent, @tolerance_with(line)) {
+  if offset.abs().is_near(extent, tolerance) {
     return [:touching(@center + @stretch(farthest / extent.copysign(offset)))]
   }
 
   if offset.abs() > extent { return [] }
   (left, right) = chord_ends(farthest / extent, offset / extent)
   [:crossing(@center + @stretch(left)), :crossing(@center + @stretch(right))]
-}
-
-internal fn Ellipse.tolerance_with(self, line: Line) -> F64 {
-  max(@tolerance(), line.point.max_abs_component() * plane.relative_tolerance)
 }
 
 // The ends of the unit circle's chord that's `offset` from the center along a unit `normal`.

@@ -1,0 +1,113 @@
+import conics { Arc, Ellipse, EndpointArc, Meeting, Point, Transform, point }
+import math { pi, tau }
+import random
+import ./samples { any_angle, any_arc, any_ellipse, any_radius, between, distance, is_at }
+
+fn circle(x: F64) -> Ellipse { Ellipse.circle(point(x, 0), 5) }
+
+fn meetings_of(first: Arc, second: Arc) -> List<Meeting> {
+  if first.intersect(second) is :meets(meetings) { meetings } else { [] }
+}
+
+test "arcs meet only where both of them are" {
+  upper = Arc(circle(0), 0, pi)
+  [:crossing(found)] = meetings_of(upper, Arc(circle(8), 0, pi)) else panic("no crossing")
+  expect is_at(found, 4, 3)
+  expect upper.intersect(Arc(circle(8), 0, -pi)) == :apart
+}
+
+test "arcs of one ellipse may share ends, a stretch, or both" {
+  (upper, east, west) = (Arc(circle(0), 0, pi), point(5, 0), point(-5, 0))
+  expect upper.intersect(Arc(circle(0), pi, pi)) == :meets([:touching(east), :touching(west)])
+  expect upper.intersect(upper) == :overlaps([upper], [])
+  expect upper.intersect(Arc(circle(0), pi, 1.5 * pi))
+    == :overlaps([Arc(circle(0), 0, pi / 2)], [west])
+}
+
+// An arc round a clock face.
+data Hours { start: Hour, sweep: Sweep }
+type Hour = Int where 0 <= it < 12
+type Sweep = Int where -12 <= it <= 12
+
+fn Hours.on(self, ellipse: Ellipse) -> Arc {
+  Arc(ellipse, tau * (F64(@start) / 12.0), tau * (F64(@sweep) / 12.0))
+}
+
+fn Hours.half_hours(self) -> Set<Int> {
+  Set.of(
+    List.filled_by(
+      2 * Int(@sweep).abs() + 1,
+      step => (2 * @start + step * Int(@sweep).sign()).floor_mod(24),
+    )
+  )
+}
+
+test "overlaps match those of sets of half hours" (seed: u64, first: Hours, second: Hours) {
+  var rng = random.new(seed)
+  ellipse = any_ellipse(edit rng)
+  both = first.half_hours().intersection(second.half_hours())
+  hours = both.count(mark => mark % 2 == 1)
+  stretches = both.count(mark => mark % 2 == 1 and not both.has((mark + 2) % 24))
+  lone = both.count(mark => not both.has((mark + 1) % 24) and not both.has((mark + 23) % 24))
+  match first.on(ellipse).intersect(second.on(ellipse)) {
+    :apart => expect both.is_empty()
+    :meets(meetings) => expect hours == 0 and meetings.size == lone
+    :overlaps(pieces, points) => {
+      expect pieces.size == (if hours == 12 { 1 } else { stretches }) and points.size == lone
+      swept = math.sum_of(pieces, piece => piece.sweep)
+      expect swept.is_near(tau * F64(hours * Int(first.sweep).sign()) / 12.0, 1e-11)
+      for mark in both {
+        place = ellipse.point_at(tau * F64(mark) / 24.0)
+        expect pieces.any(piece => piece.distance_to(place) <= 1e-12)
+          or points.any(other => distance(other, place) <= 1e-12)
+      }
+    }
+  }
+}
+
+// An arc with a positive sweep is the part of its ellipse to the right of its chord.
+fn is_beyond_chord(arc: Arc, place: Point) -> Bool {
+  (arc.end - arc.start).cross(place - arc.start) * arc.sweep < 0.0
+}
+
+test "arcs keep just those meetings of their ellipses that are on both" (seed: u64) {
+  var rng = random.new(seed)
+  first = Arc(any_ellipse(edit rng), between(edit rng, -pi, pi), between(edit rng, -tau, tau))
+  second = Arc(any_ellipse(edit rng), between(edit rng, -pi, pi), between(edit rng, -tau, tau))
+  :meets(all) = first.ellipse.intersect(second.ellipse) else return
+  expect meetings_of(first, second) == all.filter(
+    meeting => is_beyond_chord(first, meeting.point()) and is_beyond_chord(second, meeting.point())
+  )
+}
+
+fn moved(arc: Arc, x: F64) -> Arc {
+  :arc(image) = arc.transformed(Transform.translate(x, 0)) else panic("it isn't flat")
+  image
+}
+
+test "a smooth joint is found once, even after a long way out and back" (seed: u64) {
+  var rng = random.new(seed)
+  first = Arc(any_ellipse(edit rng), any_angle(edit rng), 1)
+  radius = between(edit rng, 0.1, 5)
+  for kink in [0.0, 1e-9, -1e-7, 1e-5] {
+    across = point(kink, 2.0 * radius).rotate(first.tangent_at(1).direction)
+    form = EndpointArc { start: first.end, end: first.end + across, radius_x: 0.01, radius_y: 0.01 }
+    :enlarged(second, _) = form.fit() else panic("the radii are too small")
+    for far in [0.0, 1e9] {
+      (one, other) = (moved(moved(first, far), -far), moved(moved(second, far), -far))
+      expect meetings_of(one, other).count(meeting => meeting.point() == one.end) == 1
+    }
+  }
+}
+
+test "a joint that rounding has loosened doesn't hide a crossing" {
+  slant = 0.1 * F64(each(1..20))
+  first = Arc(Ellipse(point(0.3, 0), 2, 1, slant), 0, pi / 2)
+
+  // This circle touches the ellipse from inside at the arc's end, and leaves it lower down.
+  round = Ellipse.circle(first.end.mix(first.ellipse.center, 2.0), 2)
+  second = Arc(round, slant + pi / 2.0, -pi)
+  longer = Arc(first.ellipse, -pi / 2, pi)
+  meetings = meetings_of(moved(moved(longer, 1e9), -1e9), moved(moved(second, 1e9), -1e9))
+  expect meetings.size == 2 and meetings.count(meeting => meeting is :crossing(_)) == 1
+}
