@@ -1,0 +1,113 @@
+// Whatever floats a caller gives, each call either fails or gives finite numbers. None panics.
+
+import conics { Arc, Ellipse, EndpointArc, Equation, Line, Point, Transform, point }
+import math { pi, tau }
+import random { Rng }
+import ./samples { between }
+
+const awkward: List<F64> = [
+  0.0,
+  5e-324,
+  1e-300,
+  1e-150,
+  1e-16,
+  1.0,
+  pi,
+  tau,
+  1e16,
+  5e149,
+  1e150,
+  1e308,
+]
+
+fn number(edit rng: Rng) -> F64 {
+  size = match rng.below(100) {
+    0 => F64.nan()
+    1 => F64.infinity()
+    2..=60 => awkward[rng.below(awkward.size)]
+    else => 10.0.pow(between(edit rng, -150, 150))
+  }
+
+  if rng.below(2) == 0 { size } else { -size }
+}
+
+fn place(edit rng: Rng) -> Point { point(number(edit rng), number(edit rng)) }
+
+fn wild_arc(edit rng: Rng) -> Arc {
+  loop {
+    radii = place(edit rng).abs()
+    ellipse = Ellipse(place(edit rng), radii.x, radii.y, number(edit rng)) catch _ { continue }
+    return Arc(ellipse, number(edit rng), number(edit rng)) catch _ { continue }
+  }
+}
+
+// Printing an answer reaches every number in it.
+fn is_finite(answer: Str) -> Bool {
+  not answer.contains("{F64.nan()}") and not answer.contains("{F64.infinity()}")
+}
+
+fn show_line(line: Line) -> Text { "{line.point} {line.direction}" }
+
+fn show_arc(arc: Arc) -> Text {
+  "{arc.bounds()} {arc.ellipse.foci()} {show_line(arc.tangent_at(0.5))}"
+}
+
+test "questions about extreme arcs have finite answers" (seed: u64) {
+  var rng = random.new(seed)
+  for _ in 0..10 {
+    (arc, other, target) = (wild_arc(edit rng), wild_arc(edit rng), place(edit rng))
+    expect is_finite(show_arc(arc))
+    expect is_finite("{arc.ellipse.intersect(other.ellipse)}")
+    expect is_finite("{arc.intersect_line(other.tangent_at(0.5))}")
+    expect is_finite("{arc.ellipse.intersect_line(other.tangent_at(0.5))}")
+    if arc.intersect(other) is :meets(meetings) { expect is_finite("{meetings}") }
+    expect arc.ellipse.intersect(arc.ellipse) == :same and arc.intersect(arc) is not :apart
+
+    gap = arc.distance_to(target) catch _ { continue }
+    expect is_finite("{gap} {arc.nearest(target)} {arc.ellipse.nearest(target)}")
+    expect is_finite(arc.tangents_from(target).map(show_line).join(" "))
+  }
+}
+
+test "an extreme transform or endpoint form gives a finite arc, or fails" (seed: u64) {
+  var rng = random.new(seed)
+  for _ in 0..10 {
+    change = Transform { x_axis: place(edit rng), y_axis: place(edit rng), offset: place(edit rng) }
+    image = wild_arc(edit rng).transformed(change) catch _ { continue }
+    expect is_finite(match image {
+      :arc(arc) => show_arc(arc)
+      :segment(from, to) => "{from} {to}"
+      :point(only) => "{only}"
+    })
+  }
+
+  for _ in 0..10 {
+    (start, end, radii) = (place(edit rng), place(edit rng), place(edit rng))
+    form = EndpointArc {
+      start,
+      end,
+      radius_x: radii.x,
+      radius_y: radii.y,
+      rotation: number(edit rng),
+    }
+
+    fit = form.fit() catch _ { continue }
+    if fit is :fits(arc) | :enlarged(arc, _) {
+      expect is_finite(show_arc(arc))
+      expect [start, end].all(given => arc.ellipse.distance_to(given) <= arc.ellipse.tolerance())
+    }
+  }
+}
+
+test "an extreme ellipse's equation is an ellipse, and five extreme points have a shape" (
+  seed: u64,
+) {
+  var rng = random.new(seed)
+  expect Equation.from_ellipse(wild_arc(edit rng).ellipse).kind() == :ellipse
+  points = [place(edit rng), place(edit rng), place(edit rng), place(edit rng), place(edit rng)]
+  if not points.all(each_point => each_point.is_finite()) { return }
+  :unique(equation) = Equation.through(points) else return
+  shape = equation.shape() catch :out_of_range { return }
+  expect shape.kind() is not :point | :imaginary_ellipse | :imaginary_parallel_lines
+    | :contradiction
+}
