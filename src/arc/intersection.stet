@@ -36,12 +36,20 @@ fn Arc.joints_with(self, other: Arc, tolerance: F64) -> List<Point> {
   claim result.size <= 4
 
   var joints = List<Point>()
-  for end in [@start, @end, other.start, other.end] {
-    if joints.any(earlier => plane.norm(earlier - end) <= tolerance) { continue }
-    if max(@gap_to(end), other.gap_to(end)) <= tolerance / 2.0 { joints.push(end) }
+  for end in @ends_on(other, tolerance / 2.0) + other.ends_on(self, tolerance / 2.0) {
+    if joints.all(earlier => plane.norm(earlier - end) > tolerance) { joints.push(end) }
   }
 
   joints
+}
+
+fn Arc.ends_on(self, other: Arc, margin: F64) -> List<Point> {
+  claim result.size <= 2
+
+  // The ellipse is quicker to measure than the arc, and rules out most ends.
+  [@start, @end].filter(
+    end => other.ellipse.gap_to(end) <= 2.0 * margin and other.gap_to(end) <= margin
+  )
 }
 
 // The parts of this arc that lie on another arc of the same ellipse.

@@ -50,5 +50,6 @@ fn moved_to(meeting: Meeting, position: Point) -> Meeting {
 
 // Whether a point on the ellipse, or just beside it, belongs to this part of it.
 fn Arc.includes(self, position: Point, tolerance: F64) -> Bool {
+  if @covers(@ellipse.nearest_foot(position)) { return true }
   @gap_to(position) <= @ellipse.gap_to(position) + tolerance
 }
