@@ -90,7 +90,6 @@ fn quotient(dividend: Integer, divisor: Integer) -> Integer {
   }
 
   division = dividend.div_rem_floor(divisor) else panic("the divisor isn't zero")
-  proof division_is_unique(dividend.value(), divisor.value(), division.quotient.value())
   division.quotient
 }
 

@@ -27,16 +27,10 @@ proof fn parallel_lines(q: Terms) {
   spec minor = 4 * q.a * q.f - q.d * q.d
   spec skew = 2 * q.a * q.e - q.b * q.d
   prove skew * skew == q.leading_minor() * minor - 2 * q.a * q.determinant()
-  square(skew)
-  prove skew == 0
   prove (4 * q.a * q.a) * q.other_minors()
     == (4 * q.a * q.a + q.b * q.b) * minor
       + 4 * q.a * q.f * q.leading_minor()
       - skew * (2 * q.a * q.e + q.b * q.d)
-  square(q.a)
-  square(q.b)
-  product(4 * q.a * q.a, q.other_minors())
-  product(4 * q.a * q.a + q.b * q.b, minor)
 }
 
 // The next two don't rely on the textbook's table having been copied correctly. They cover every
@@ -47,18 +41,12 @@ pub proof fn an_empty_kind_has_no_solution(q: Terms, x: Int, y: Int, w: Int) {
 
   claim q.at(x, y, w) != 0
 
-  the_shortcuts_agree(q)
-  square(w)
   if q.kind() is :imaginary_ellipse {
     complete_the_squares(q, x, y, w)
-    product(q.a, q.determinant())
-    product(2 * q.a * q.determinant(), w * w)
-  } else if q.kind() is :contradiction {
-    product(q.f, w * w)
-  } else if q.a != 0 {
-    imaginary_lines(q, x, y, w)
-  } else {
-    imaginary_lines(Terms { ..q, a: q.c, c: q.a, d: q.e, e: q.d }, y, x, w)
+  } else if q.kind() is :imaginary_parallel_lines {
+    // One of a and c isn't zero, and swapping x with y exchanges them.
+    spec swapped = Terms { ..q, a: q.c, c: q.a, d: q.e, e: q.d }
+    if q.a != 0 { imaginary_lines(q, x, y, w) } else { imaginary_lines(swapped, y, x, w) }
   }
 }
 
@@ -69,7 +57,6 @@ pub proof fn a_point_has_no_solution_but_its_center(q: Terms, x: Int, y: Int, w:
   claim y * q.leading_minor() == (q.b * q.d - 2 * q.a * q.e) * w
 
   spec swapped = Terms { ..q, a: q.c, c: q.a, d: q.e, e: q.d }
-  prove swapped.determinant() == 0 and swapped.at(y, x, w) == 0
   complete_the_squares(q, x, y, w)
   complete_the_squares(swapped, y, x, w)
 }
@@ -88,7 +75,6 @@ proof fn complete_the_squares(q: Terms, x: Int, y: Int, w: Int) {
   prove squares == minor * (u * u) + v * v
   square(u)
   square(v)
-  product(minor, u * u)
 }
 
 proof fn imaginary_lines(q: Terms, x: Int, y: Int, w: Int) {

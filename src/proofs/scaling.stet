@@ -15,6 +15,7 @@ pub proof fn multiples_reduce_alike(
 
   claim one == other
 
+  // The shared multiple's content is both p's times m, and q's times n.
   content_scales(p, m)
   content_scales(q, n)
   product(p.content(), m)
@@ -23,7 +24,6 @@ pub proof fn multiples_reduce_alike(
     content_divides(p)
     content_divides(q)
   } else {
-    prove one.terms().times(p.content() * m) == p.times(m)
     prove other.terms().times(q.content() * n) == q.times(n)
     cancel(one.terms(), other.terms(), p.content() * m)
   }
@@ -99,9 +99,6 @@ proof fn euclid_scales(x: Int, y: Int, k: Int) {
   if y != 0 {
     spec remainder = x.floor_mod(y)
     product(remainder, k)
-    product(y - remainder, k)
-    prove x * k - x.floor_div(y) * (y * k) == remainder * k
-    division_is_unique(x * k, y * k, x.floor_div(y))
     euclid_scales(y, remainder, k)
   }
 }
@@ -119,6 +116,8 @@ proof fn content_divides(q: Terms) {
   spec of_two = euclid(q.f, q.e)
   spec of_three = euclid(of_two, q.d)
   spec of_four = euclid(of_three, q.c)
+
+  // Each step peels one coefficient off the chain of gcds.
   divides_both(content, euclid(of_four, q.b), q.a)
   divides_both(content, of_four, q.b)
   divides_both(content, of_three, q.c)
@@ -135,16 +134,5 @@ proof fn divides_both(divisor: Int, x: Int, y: Int) {
   if y != 0 {
     spec remainder = x.floor_mod(y)
     divides_both(divisor, y, remainder)
-    if divisor != 0 {
-      spec times = x.floor_div(y) * y.floor_div(divisor) + remainder.floor_div(divisor)
-      prove x == times * divisor
-      division_is_unique(x, divisor, times)
-    }
   }
-}
-
-proof fn division_is_unique(x: Int, y: Int, times: Int) {
-  require 0 <= x - times * y < y or y < x - times * y <= 0
-
-  claim x.floor_mod(y) == x - times * y
 }
