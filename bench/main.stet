@@ -1,6 +1,5 @@
 // Times each of the main calls on random ellipses, most of which overlap.
 
-import arrays
 import conics { Arc, Ellipse, Equation, Transform, point }
 import random
 
@@ -44,7 +43,6 @@ fn main() {
     (one, _) => Equation.from_ellipse(one).shape() is :ellipse(_),
   )
   measure("five points", ellipses, (one, _) => {
-    Equation.through(arrays.map([0.0, 1.0, 2.0, 3.0, 4.0], angle => one.point_at(angle)))
-      is :unique(_)
+    Equation.through([0.0, 1.0, 2.0, 3.0, 4.0].map(angle => one.point_at(angle))) is :unique(_)
   })
 }

@@ -1,6 +1,5 @@
 // A conic as the equation a x² + b xy + c y² + d x + e y + f = 0.
 
-import arrays
 import big { Integer }
 import ./ellipse { Ellipse }
 import ./exact { Vector }
@@ -71,8 +70,10 @@ fn coordinate(origin: Vector, axis: Vector, scale: Integer) -> Triple {
 pub type FivePointFit = unique(Equation) | repeated_point | four_in_line
 
 // The conic that passes exactly through five points.
-pub fn Equation.through(points: [Point; 5]) -> FivePointFit fails Problem {
-  triples = arrays.map(points, triple_of)
+pub fn Equation.through(points: [Point]) -> FivePointFit fails Problem {
+  require points.size == 5
+
+  triples = points.map(triple_of)
   equation = Equation.from_big(projective.conic_through(triples))
   if equation.kind() is not :plane { return :unique(equation) }
   is_repeated = points.any(one => points.count(other => other == one) > 1)

@@ -24,7 +24,9 @@ pub fn line_pair(first: Triple, second: Triple) -> Quadratic {
 
 // The conic through five points. Up to its sign, this is the textbook's 6 by 6 determinant, so all
 // its coefficients are zero exactly when there's more than one such conic.
-pub fn conic_through(points: [Triple; 5]) -> Quadratic {
+pub fn conic_through(points: [Triple]) -> Quadratic {
+  require points.size == 5
+
   claim every i in 0..5 { value_at(result, points[i]) == 0 }
 
   // Both pairs of opposite sides pass through the first four points, and so does any blend of them.

@@ -1,4 +1,3 @@
-import arrays
 import conics { Ellipse, Equation, point }
 import random
 import ./samples { any_ellipse, is_on, level, outline }
@@ -39,7 +38,7 @@ test "five points that don't settle a conic say why" {
 test "an ellipse comes back from five of its points" (seed: u64) {
   var rng = random.new(seed)
   ellipse = any_ellipse(edit rng)
-  points = arrays.map([0.0, 1.0, 2.5, 4.0, 5.0], angle => ellipse.point_at(angle))
+  points = [0.0, 1.0, 2.5, 4.0, 5.0].map(angle => ellipse.point_at(angle))
   :unique(equation) = Equation.through(points) else panic("not unique")
   :ellipse(back) = equation.shape() else panic("wrong kind")
   expect outline(back).all(sample => is_on(ellipse, sample))
@@ -50,7 +49,7 @@ type Cell = Int where 0 <= it <= 3
 test "points on a grid settle a conic unless two coincide or four are in line" (
   cells: [(Cell, Cell); 5],
 ) {
-  points = arrays.map(cells, ((x, y)) => point(F64(x), F64(y)))
+  points = cells.map(((x, y)) => point(F64(x), F64(y)))
   fit = Equation.through(points)
   if Set.of(cells).size < 5 {
     expect fit == :repeated_point
