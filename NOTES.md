@@ -13,3 +13,15 @@
 5. An arc starts and ends at the endpoints that it was given. Radii that are too small grow just enough, and never without a report.
 6. Bounds hold the whole curve, and the curve reaches each side.
 7. No point of a curve is nearer than the one called nearest, and a tangent never cuts its ellipse.
+
+## Other rules that a user would notice
+- An ellipse keeps the radii and rotation that it was given. One that comes from an equation or a transform has its major radius as `radius_x`.
+- An arc's `start_angle` reads back between -pi and pi. Its sweep may be zero.
+- As in SVG, an endpoint arc ignores the sign of a radius, is a segment if a radius is zero, and is a point if its ends are equal.
+- A chord that's within eight roundings of a diameter is taken as one. The radii are then left alone, and nothing is reported.
+- A transform whose two axes are parallel to within eight roundings is flat, and gives a segment or a point.
+- A stretch where two curves stay within the tolerance is one meeting. Where they part slowly, its point is on both but may be anywhere along that stretch.
+- An ellipse that's thinner than the tolerance still has two sides, so where it passes through a wider one's outline, there are two crossings in one place.
+- An arc's tolerance comes from its whole ellipse, so a short arc with a huge radius is judged coarsely. One that was moved in from far away keeps an allowance for the rounding that it had there.
+- A meeting at an arc's end is given as exactly that end. It's called crossing or touching by what the whole curves do there, and arcs of one ellipse that only share ends are touching.
+- `overlaps` gives pieces of the first arc, in its direction.
