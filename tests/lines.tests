@@ -1,7 +1,10 @@
 import conics { Arc, Ellipse, Line, point }
 import math { pi }
 import random
-import ./samples { any_angle, any_arc, any_ellipse, any_point, distance, is_at, is_on, level }
+import ./samples {
+  any_angle, any_arc, any_ellipse, any_point, any_sign, between, distance, is_at, is_on, level,
+  power_of_ten,
+}
 
 fn oval() -> Ellipse { Ellipse(point(0, 0), 5, 3) }
 fn upright(x: F64) -> Line { Line(point(x, 0), point(0, 1)) }
@@ -62,4 +65,62 @@ test "a line through an arc's end meets it there, however shallow the angle" (se
     line = Line(arc.end, point(1, slant).rotate(arc.tangent_at(1).direction))
     expect arc.intersect_line(line).count(meeting => meeting.point() == arc.end) == 1
   }
+}
+
+test "an arc's meetings are in order along the line, whichever way either runs" (seed: u64) {
+  var rng = random.new(seed)
+  sweep = between(edit rng, 0.5, 6) * any_sign(edit rng)
+  arc = Arc(any_ellipse(edit rng), any_angle(edit rng), sweep)
+  places = [0.0, 0.3, 0.6, 1.0].map(fraction => arc.point_at(fraction))
+  for from in places {
+    for to in places.filter(place => place != from) {
+      [:crossing(first), :crossing(second)] =
+        arc.intersect_line(Line(from, to - from)) else panic("no crossings")
+      expect distance(first, from) <= 1e-10 and distance(second, to) <= 1e-10
+    }
+  }
+}
+
+test "a line meets an arc only where the arc is" (seed: u64) {
+  var rng = random.new(seed)
+  sweep = between(edit rng, 0.5, 5) * any_sign(edit rng)
+  arc = Arc(any_ellipse(edit rng), any_angle(edit rng), sweep)
+  before = arc.ellipse.point_at(arc.start_angle - 1e-6 * sweep)
+  after = arc.ellipse.point_at(arc.start_angle + (1.0 + 1e-6) * sweep)
+  expect arc.intersect_line(Line(before, after - before)) == []
+  for outside in [before, after] {
+    [:crossing(only)] =
+      arc.intersect_line(Line(outside, arc.point_at(0.5) - outside)) else panic("not just one")
+    expect distance(only, arc.point_at(0.5)) <= 1e-10
+  }
+}
+
+test "a meeting at an arc's end is named for what the whole ellipse does there" {
+  quarter = Arc(oval(), 0, pi / 2)
+  expect quarter.intersect_line(upright(5)) == [:touching(point(5, 0))]
+  expect quarter.intersect_line(upright(0)) == [:crossing(point(0, 3))]
+}
+
+test "a line touches within the oval's tolerance, or within its own if that's larger" {
+  (y, tolerance) = each((0.0, 5e-13), (1e6, 1e-7), (-1e9, 1e-4))
+  (gap, count) = each((-1.1, 2), (-0.9, 1), (0.9, 1), (1.1, 0))
+  line = Line(point(5.0 + gap * tolerance, y), point(0, 1))
+  for meetings in [oval().intersect_line(line), Arc(oval(), -1, 2).intersect_line(line)] {
+    expect meetings.size == count
+    expect count != 1 or meetings == [:touching(point(5, 0))]
+  }
+}
+
+test "a line that's given by a distant point still touches, and still meets an end" (seed: u64) {
+  var rng = random.new(seed)
+  arc = Arc(any_ellipse(edit rng), any_angle(edit rng), 2.0 * any_sign(edit rng))
+  (tangent, far) = (arc.tangent_at(0.5), power_of_ten(edit rng, 4, 8))
+  distant = Line(tangent.point + tangent.direction * far, tangent.direction)
+  for meetings in [arc.ellipse.intersect_line(distant), arc.intersect_line(distant)] {
+    [:touching(touch)] = meetings else panic("no touch")
+    expect distance(touch, tangent.point) <= 1e-11
+  }
+
+  across = arc.tangent_at(1).direction.perpendicular()
+  expect arc.intersect_line(Line(arc.end + across * far, across)).has(:crossing(arc.end))
 }

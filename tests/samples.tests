@@ -6,6 +6,14 @@ import random { Rng }
 
 pub fn between(edit rng: Rng, low: F64, high: F64) -> F64 { low + (high - low) * rng.float() }
 
+pub fn power_of_ten(edit rng: Rng, low: F64, high: F64) -> F64 {
+  10.0.pow(between(edit rng, low, high))
+}
+
+pub fn any_sign(edit rng: Rng) -> F64 {
+  if rng.below(2) == 0 { 1.0 } else { -1.0 }
+}
+
 // Half of what these draw is round, since that's where ties, tangents and shared axes are.
 pub fn any_point(edit rng: Rng) -> Point {
   drawn = point(between(edit rng, -3.0, 3.0), between(edit rng, -3.0, 3.0))
