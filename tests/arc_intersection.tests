@@ -1,7 +1,9 @@
-import conics { Arc, Ellipse, EndpointArc, Meeting, Point, Transform, point }
+import conics { Arc, Ellipse, EndpointArc, Meeting, Point, point }
 import math { pi, tau }
 import random
-import ./samples { any_angle, any_arc, any_ellipse, any_radius, between, distance, is_at }
+import ./samples {
+  any_angle, any_arc, any_ellipse, any_radius, between, distance, is_at, out_and_back,
+}
 
 fn circle(x: F64) -> Ellipse { Ellipse.circle(point(x, 0), 5) }
 
@@ -80,11 +82,6 @@ test "arcs keep just those meetings of their ellipses that are on both" (seed: u
   )
 }
 
-fn moved(arc: Arc, x: F64) -> Arc {
-  :arc(image) = arc.transformed(Transform.translate(x, 0)) else panic("it isn't flat")
-  image
-}
-
 test "a smooth joint is found once, even after a long way out and back" (seed: u64) {
   var rng = random.new(seed)
   first = Arc(any_ellipse(edit rng), any_angle(edit rng), 1)
@@ -94,7 +91,7 @@ test "a smooth joint is found once, even after a long way out and back" (seed: u
     form = EndpointArc { start: first.end, end: first.end + across, radius_x: 0.01, radius_y: 0.01 }
     :enlarged(second, _) = form.fit() else panic("the radii are too small")
     for far in [0.0, 1e9] {
-      (one, other) = (moved(moved(first, far), -far), moved(moved(second, far), -far))
+      (one, other) = (out_and_back(first, far), out_and_back(second, far))
       expect meetings_of(one, other).count(meeting => meeting.point() == one.end) == 1
     }
   }
@@ -108,6 +105,6 @@ test "a joint that rounding has loosened doesn't hide a crossing" {
   round = Ellipse.circle(first.end.mix(first.ellipse.center, 2.0), 2)
   second = Arc(round, slant + pi / 2.0, -pi)
   longer = Arc(first.ellipse, -pi / 2, pi)
-  meetings = meetings_of(moved(moved(longer, 1e9), -1e9), moved(moved(second, 1e9), -1e9))
+  meetings = meetings_of(out_and_back(longer, 1e9), out_and_back(second, 1e9))
   expect meetings.size == 2 and meetings.count(meeting => meeting is :crossing(_)) == 1
 }

@@ -3,7 +3,7 @@ import math { pi }
 import random
 import ./samples {
   any_angle, any_arc, any_ellipse, any_point, any_sign, between, distance, is_at, is_on, level,
-  power_of_ten,
+  out_and_back, power_of_ten,
 }
 
 fn oval() -> Ellipse { Ellipse(point(0, 0), 5, 3) }
@@ -123,4 +123,31 @@ test "a line that's given by a distant point still touches, and still meets an e
 
   across = arc.tangent_at(1).direction.perpendicular()
   expect arc.intersect_line(Line(arc.end + across * far, across)).has(:crossing(arc.end))
+}
+
+test "a point of an arc has the tangent there, and the rest of its ellipse has none" (seed: u64) {
+  var rng = random.new(seed)
+  sweep = between(edit rng, 0.5, 5) * any_sign(edit rng)
+  arc = Arc(any_ellipse(edit rng), any_angle(edit rng), sweep)
+  for fraction in [0.0, rng.float(), 1.0] {
+    expected = arc.tangent_at(fraction)
+    [only] = arc.tangents_from(expected.point) else panic("not just one")
+    expect distance(only.point, expected.point) <= 1e-13
+    expect distance(only.direction, expected.direction) <= 1e-10
+  }
+
+  for fraction in [-1e-6, 1.000001, 1.1] {
+    expect arc.tangents_from(arc.ellipse.point_at(arc.start_angle + fraction * sweep)) == []
+  }
+
+  expect arc.tangents_from(arc.ellipse.center) == []
+}
+
+test "an arc that was moved in from far away still has the tangents at its ends" {
+  (angle, sweep) = (F64(each(0..12)), each(1.0, -1.0))
+  arc = out_and_back(Arc(Ellipse(point(0.3, 0.1), 2, 1, 0.4), angle, sweep), 1e9)
+  for expected in [arc.tangent_at(0), arc.tangent_at(1)] {
+    [only] = arc.tangents_from(expected.point) else panic("not just one")
+    expect distance(only.direction, expected.direction) <= 1e-6
+  }
 }

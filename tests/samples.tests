@@ -1,6 +1,6 @@
 // Random shapes, and plain ways to judge an answer that don't call the code under test.
 
-import conics { Arc, Bounds, Ellipse, Point, point }
+import conics { Arc, Bounds, Ellipse, Point, Transform, point }
 import math { pi, tau }
 import random { Rng }
 
@@ -34,6 +34,13 @@ pub fn any_ellipse(edit rng: Rng) -> Ellipse {
 
 pub fn any_arc(edit rng: Rng) -> Arc {
   Arc(any_ellipse(edit rng), any_angle(edit rng), any_angle(edit rng))
+}
+
+// The same arc, with the rounding errors that it would get `far` from the origin.
+pub fn out_and_back(arc: Arc, far: F64) -> Arc {
+  :arc(out) = arc.transformed(Transform.translate(far, 0)) else panic("it isn't flat")
+  :arc(back) = out.transformed(Transform.translate(-far, 0)) else panic("it isn't flat")
+  back
 }
 
 pub fn distance(from: Point, to: Point) -> F64 { (to.x - from.x).hypot(to.y - from.y) }

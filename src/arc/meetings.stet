@@ -5,13 +5,14 @@ part of arc
 // The tangents that pass through a point. Each line's `point` is where it touches, and its
 // direction is the way that the arc runs.
 pub fn Arc.tangents_from(self, viewer: Point) -> List<Line> fails Problem {
-  tangents: List<Line> = match @ellipse.tangents_from(viewer) {
+  tolerance = @tolerance()
+  tangents: List<Line> = match @ellipse.tangents_within(viewer, tolerance) {
     :inside => []
     :on_outline(only) => [only]
     :outside(first, second) => [first, second]
   }
 
-  touching = tangents.filter(tangent => @includes(tangent.point, @ellipse.tolerance()))
+  touching = tangents.filter(tangent => @includes(tangent.point, tolerance))
   touching.map(tangent => plane.line_along(tangent.point, tangent.direction * @turn()))
 }
 

@@ -10,7 +10,11 @@ pub type Tangents =
 
 // The tangents that pass through a point.
 pub fn Ellipse.tangents_from(self, viewer: Point) -> Tangents fails Problem {
-  if @distance_to(viewer) <= @tolerance() { return :on_outline(@tangent_at(@nearest_foot(viewer))) }
+  @tangents_within(viewer, @tolerance())
+}
+
+internal fn Ellipse.tangents_within(self, viewer: Point, tolerance: F64) -> Tangents fails Problem {
+  if @distance_to(viewer) <= tolerance { return :on_outline(@tangent_at(@nearest_foot(viewer))) }
   shrunk = @shrink(viewer - @center)
   length = plane.norm(shrunk)
   if length <= 1.0 { return :inside }
