@@ -1,7 +1,8 @@
-import conics { Arc, Bounds, Ellipse, Line, point }
+import conics { Arc, Bounds, Ellipse, EndpointArc, Line, point }
 import math { pi, tau }
 import random
-import ./samples { any_arc, is_tight, path }
+import ./model
+import ./samples { any_arc, any_sized_arc, distance, is_tight, path }
 
 fn oval() -> Ellipse { Ellipse(point(0, 0), 2, 1) }
 
@@ -35,4 +36,29 @@ test "a tangent points the way that the arc is moving" (seed: u64) {
   arc = any_arc(edit rng)
   step = arc.point_at(0.4) - arc.point_at(0.2)
   expect arc.tangent_at(0.3).direction.dot(step).is_near(step.length(), 1e-12)
+}
+
+test "an arc's points and bounds are right to a few roundings, at any size" (seed: u64) {
+  var rng = random.new(seed)
+  arc = any_sized_arc(edit rng)
+  (bounds, slack) = (arc.bounds(), 8.0 * model.rounding(arc.ellipse))
+  for fraction in [0.0, rng.float(), 1.0] {
+    expect distance(arc.point_at(fraction), model.place(arc, fraction)) <= slack
+  }
+
+  expect bounds.min.x.is_near(model.least(arc, sample => sample.x), slack)
+  expect bounds.min.y.is_near(model.least(arc, sample => sample.y), slack)
+  expect bounds.max.x.is_near(-model.least(arc, sample => -sample.x), slack)
+  expect bounds.max.y.is_near(-model.least(arc, sample => -sample.y), slack)
+  expect bounds.contains(arc.start) and bounds.contains(arc.end)
+}
+
+test "the bounds of a short arc of a large circle hold its slight bulge" {
+  (radius, end) = (each(1e3, 1e5, 1e7), each(point(1, 0), point(0, 1), point(-1, 0), point(0, -1)))
+  form = EndpointArc { start: -end, end, radius_x: radius, radius_y: radius }
+  :fits(arc) = form.fit() else panic("no fit")
+  bulge = -end.perpendicular() / (radius + (radius * radius - 1.0).sqrt())
+  slack = 2.0 * model.rounding(arc.ellipse)
+  expect distance(arc.bounds().min, bulge.min(-end.abs())) <= slack
+  expect distance(arc.bounds().max, bulge.max(end.abs())) <= slack
 }

@@ -1,8 +1,10 @@
-import conics { Arc, Ellipse, Nearest, Point, point }
+import conics { Arc, Ellipse, EndpointArc, Nearest, Point, point }
 import math { pi, tau }
 import random
+import ./model
 import ./samples {
-  any_angle, any_arc, any_ellipse, any_point, between, distance, is_at, is_on, outline, path,
+  any_angle, any_arc, any_ellipse, any_point, any_point_around, any_sized_arc, between, distance,
+  is_at, is_on, outline, path,
 }
 
 fn oval() -> Ellipse { Ellipse(point(0, 0), 5, 3) }
@@ -80,4 +82,41 @@ test "a point that's moved out along a normal finds its way back, at any size" (
     expect distance(ellipse.point_at(ellipse.angle_of(target)), tangent.point)
       <= ellipse.tolerance()
   }
+}
+
+test "an arc's nearest point is on it, and none is nearer, at any size" (seed: u64) {
+  var rng = random.new(seed)
+  arc = any_sized_arc(edit rng)
+  target = any_point_around(edit rng, arc)
+  gap = model.gap(arc, target)
+  slack = 8.0 * (model.rounding(arc.ellipse) + F64.epsilon() * gap)
+  expect arc.distance_to(target).is_near(gap, slack)
+
+  // Points whose distances differ by less than the tolerance count as equally near.
+  tie = model.tolerance(arc.ellipse) + slack
+  nearest = arc.nearest(target)
+  if nearest is :everywhere {
+    // The radii may differ by a tolerance, and the target may be one off the center either way.
+    expect path(arc).all(sample => distance(sample, target) <= gap + 3.0 * tie)
+  }
+
+  // An opening that's shorter than the tolerance counts as part of the arc.
+  is_closed = (tau - arc.sweep.abs()) * arc.ellipse.major_radius() <= model.tolerance(arc.ellipse)
+  curve = if is_closed { Arc(arc.ellipse, -pi, tau) } else { arc }
+  for found in points_of(nearest) {
+    expect model.gap(curve, found) <= 8.0 * model.rounding(arc.ellipse)
+    expect distance(found, target) <= gap + tie
+  }
+}
+
+test "a short arc of a large circle has its nearest point inside it, or at the nearer end" {
+  radius = each(1e3, 1e6, 1e9)
+  form = EndpointArc { start: point(-1, 0), end: point(1, 0), radius_x: radius, radius_y: radius }
+  :fits(arc) = form.fit() else panic("no fit")
+  expect arc.nearest(point(-3, 1)) == :single(form.start)
+  expect arc.nearest(point(1.5, -1)) == :single(form.end)
+  (target, center) = (point(0.25, -1), point(0, (radius * radius - 1.0).sqrt()))
+  expected = center.mix(target, radius / distance(center, target))
+  :single(found) = arc.nearest(target) else panic("not just one")
+  expect distance(found, expected) <= 4.0 * model.rounding(arc.ellipse)
 }

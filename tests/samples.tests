@@ -36,6 +36,42 @@ pub fn any_arc(edit rng: Rng) -> Arc {
   Arc(any_ellipse(edit rng), any_angle(edit rng), any_angle(edit rng))
 }
 
+// It may be of any size, as thin as a needle, or a speck that's far from the origin.
+pub fn any_sized_ellipse(edit rng: Rng) -> Ellipse {
+  size = if rng.below(2) == 0 { any_radius(edit rng) } else { power_of_ten(edit rng, -100, 100) }
+  width = size * power_of_ten(edit rng, [0.0, -1.0, -6.0, -20.0][rng.below(4)], 0)
+  far = size * [0.0, 1.0, power_of_ten(edit rng, 0, 15)][rng.below(3)]
+  (radius_x, radius_y) = if rng.below(2) == 0 { (size, width) } else { (width, size) }
+  Ellipse(any_point(edit rng) * far, radius_x, radius_y, any_angle(edit rng))
+}
+
+// It may be very short, or just off half a turn or a whole one, and start just beside a vertex.
+pub fn any_sized_arc(edit rng: Rng) -> Arc {
+  ellipse = any_sized_ellipse(edit rng)
+  little = power_of_ten(edit rng, -16, 0)
+  sizes = [
+    any_angle(edit rng),
+    between(edit rng, 0, tau),
+    little,
+    pi - little,
+    pi + little,
+    tau - little,
+  ]
+  start_angle = any_angle(edit rng) + little * between(edit rng, -1, 1)
+  Arc(ellipse, start_angle, sizes[rng.below(sizes.size)] * any_sign(edit rng))
+}
+
+// It's at any distance from a point of the arc, from the rest of its ellipse or from the center.
+pub fn any_point_around(edit rng: Rng, arc: Arc) -> Point {
+  anchors = [
+    arc.point_at(rng.float()),
+    arc.ellipse.point_at(any_angle(edit rng)),
+    arc.ellipse.center,
+  ]
+  step = any_point(edit rng) * arc.ellipse.major_radius() * power_of_ten(edit rng, -12, 3)
+  anchors[rng.below(anchors.size)] + step
+}
+
 // The same arc, with the rounding errors that it would get `far` from the origin.
 pub fn out_and_back(arc: Arc, far: F64) -> Arc {
   :arc(out) = arc.transformed(Transform.translate(far, 0)) else panic("it isn't flat")

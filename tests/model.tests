@@ -1,0 +1,50 @@
+// A slow, plain model of an arc at any size. It reads the arc's numbers, and calls none of the
+// package's geometry.
+
+import conics { Arc, Ellipse, Point, point }
+import math { pi }
+import ./samples { distance }
+
+// The largest coordinate that the ellipse could reach.
+fn reach(ellipse: Ellipse) -> F64 {
+  ellipse.center.max_abs_component() + max(ellipse.radius_x, ellipse.radius_y)
+}
+
+pub fn rounding(ellipse: Ellipse) -> F64 { F64.epsilon() * reach(ellipse) }
+
+// As README.md gives it. This is 450 roundings.
+pub fn tolerance(ellipse: Ellipse) -> F64 { 1e-13 * reach(ellipse) }
+
+pub fn place(arc: Arc, fraction: F64) -> Point {
+  at_angle(arc.ellipse, arc.start_angle + fraction * arc.sweep)
+}
+
+fn at_angle(ellipse: Ellipse, angle: F64) -> Point {
+  (x, y) = (ellipse.radius_x * angle.cos(), ellipse.radius_y * angle.sin())
+  (cos, sin) = (ellipse.rotation.cos(), ellipse.rotation.sin())
+  ellipse.center + point(x * cos - y * sin, x * sin + y * cos)
+}
+
+// The least value that `measure` has along the arc. Each sixteenth of the ellipse is searched by
+// itself, since a distance along a line, or from a point on that piece, has just one dip there.
+pub fn least(arc: Arc, measure: fn(Point) -> F64) -> F64 {
+  end_angle = arc.start_angle + arc.sweep
+  (first, last) = (min(arc.start_angle, end_angle), max(arc.start_angle, end_angle))
+  var best = F64.infinity()
+  for piece in -24..24 {
+    var low = max(first, F64(piece) * pi / 8.0), high = min(last, F64(piece + 1) * pi / 8.0)
+    if low > high { continue }
+    for end in [low, high] { best = min(best, measure(at_angle(arc.ellipse, end))) }
+    for _ in 0..70 {
+      (left, right) = (0.6 * low + 0.4 * high, 0.4 * low + 0.6 * high)
+      at_left = measure(at_angle(arc.ellipse, left))
+      at_right = measure(at_angle(arc.ellipse, right))
+      if at_left < at_right { high = right } else { low = left }
+      best = min(best, min(at_left, at_right))
+    }
+  }
+
+  best
+}
+
+pub fn gap(arc: Arc, target: Point) -> F64 { least(arc, sample => distance(sample, target)) }
