@@ -1,7 +1,10 @@
-import conics { Arc, Ellipse, Transform, point }
+import conics { Arc, Ellipse, Point, Transform, point }
 import math { pi }
 import random { Rng }
-import ./samples { any_arc, any_point, distance, is_at, path }
+import ./model
+import ./samples {
+  any_angle, any_arc, any_point, any_sign, any_sized_arc, distance, is_at, path, power_of_ten,
+}
 
 fn oval() -> Ellipse { Ellipse(point(1, 1), 2, 1) }
 
@@ -64,5 +67,69 @@ test "the image of an arc is the images of its points" (seed: u64, is_flat: Bool
       expect [from, to].all(end => moved.any(sample => distance(sample, end) <= 1e-3))
     }
     :point(only) => expect moved.all(sample => is_at(sample, only.x, only.y))
+  }
+}
+
+test "axes that are parallel to within eight roundings are flat, and no others" {
+  (slope, length) = (each(1.0.ldexp(-30), (-1.0).ldexp(-200)), each(1.0, (-1.0).ldexp(40)))
+  (roundings, is_flat) = each((0.0, true), (8.0, true), (-7.0, true), (9.0, false), (-9.0, false))
+  y_axis = point(1, slope * (1.0 + roundings * F64.epsilon())) * length
+  change = Transform { x_axis: point(1, slope), y_axis }.then(Transform.rotate(each(0.0, pi)))
+  expect (oval().transformed(change) is :segment(_, _)) == is_flat
+  expect (Arc(oval(), 0, 1).transformed(change) is :segment(_, _)) == is_flat
+}
+
+// It scales, perhaps mirrors, and multiplies by `squash` in one direction.
+fn any_sized_transform(edit rng: Rng, arc: Arc, squash: F64) -> Transform {
+  scale = power_of_ten(edit rng, -10, 10)
+  offset = any_point(edit rng) * scale * arc.ellipse.major_radius() * power_of_ten(edit rng, -9, 9)
+  Transform.rotate(any_angle(edit rng))
+    .then(Transform.stretch(scale * any_sign(edit rng), scale * squash))
+    .then(Transform { ..Transform.rotate(any_angle(edit rng)), offset })
+}
+
+fn plain_image(change: Transform, position: Point) -> Point {
+  Transform { x_axis, y_axis, offset } = change
+  point(
+    x_axis.x * position.x + y_axis.x * position.y + offset.x,
+    x_axis.y * position.x + y_axis.y * position.y + offset.y,
+  )
+}
+
+// What one rounding of the arc's coordinates can grow to.
+fn rounding_after(change: Transform, arc: Arc) -> F64 {
+  growth = change.x_axis.length().hypot(change.y_axis.length())
+  model.rounding(arc.ellipse) * growth + F64.epsilon() * change.offset.length()
+}
+
+test "an arc's image is right to a few roundings, at any size" (seed: u64) {
+  var rng = random.new(seed)
+  for _ in 0..10 {
+    (arc, squash) = (any_sized_arc(edit rng), min(1.0, power_of_ten(edit rng, -12, 3)))
+    change = any_sized_transform(edit rng, arc, squash)
+    :arc(image) = arc.transformed(change) else panic("it isn't flat")
+    expect arc.ellipse.transformed(change) == :ellipse(image.ellipse)
+    expect image.ellipse.radius_x >= image.ellipse.radius_y and image.start_angle.abs() <= pi
+    expect image.sweep == arc.sweep * change.x_axis.cross(change.y_axis).sign()
+    for fraction in [0.0, 0.25, 0.5, 0.75, 1.0] {
+      expected = plain_image(change, model.place(arc, fraction))
+      expect distance(model.place(image, fraction), expected) <= 20.0 * rounding_after(change, arc)
+    }
+  }
+}
+
+test "a flattened arc reaches just as far as its points do, at any size" (seed: u64) {
+  var rng = random.new(seed)
+  arc = any_sized_arc(edit rng)
+  change = any_sized_transform(edit rng, arc, 0)
+  (from, to) = match arc.transformed(change) {
+    :arc(_) => panic("it's flat")
+    :segment(one, other) => (one, other)
+    :point(only) => (only, only)
+  }
+
+  for way in [point(1, 0), point(0, 1), point(-1, 0), point(0, -1), point(0.6, 0.8)] {
+    expected = model.least(arc, sample => way.dot(plain_image(change, sample)))
+    expect min(way.dot(from), way.dot(to)).is_near(expected, 8.0 * rounding_after(change, arc))
   }
 }
