@@ -133,3 +133,27 @@ test "a flattened arc reaches just as far as its points do, at any size" (seed: 
     expect min(way.dot(from), way.dot(to)).is_near(expected, 8.0 * rounding_after(change, arc))
   }
 }
+
+test "a squashed ellipse keeps its area and its direction, however thin and tilted" (seed: u64) {
+  var rng = random.new(seed)
+  (arc, turn) = (any_arc(edit rng), Transform.rotate(any_angle(edit rng)))
+  squash = power_of_ten(edit rng, -100, 0) * any_sign(edit rng)
+  area = arc.ellipse.radius_x * arc.ellipse.radius_y * squash.abs()
+  for stretch in [Transform.stretch(1, squash), Transform.stretch(squash, 1)] {
+    for change in [stretch.then(turn), turn.then(stretch)] {
+      :arc(image) = arc.transformed(change) else panic("it isn't flat")
+      expect (image.ellipse.radius_x * image.ellipse.radius_y / area).is_near(1, 1e-10)
+      expect image.sweep == arc.sweep * squash.sign()
+    }
+  }
+}
+
+test "an upright ellipse that's squashed keeps exact radii" {
+  (width, squash) = (F64(each(1..50)), each(1e-5, 1e-150))
+  expect Ellipse(point(0, 0), width, 1).transformed(Transform.stretch(1, squash))
+    == :ellipse(Ellipse(point(0, 0), width, squash))
+}
+
+// These radii underflow to zero, but the image isn't a point or a segment.
+expect Ellipse.circle(point(0, 0), 1e-150)
+  .transformed(Transform.stretch(each(1.0, 1e-300), 1e-300)) fails :out_of_range
