@@ -1,7 +1,10 @@
 import conics { Arc, Ellipse, EndpointArc, point }
 import math { pi, tau }
 import random
-import ./samples { any_angle, any_ellipse, any_point, any_radius, between, distance, is_at }
+import ./model
+import ./samples {
+  any_angle, any_ellipse, any_point, any_radius, any_sign, between, distance, is_at, power_of_ten,
+}
 
 fn across(radius_x: F64, radius_y: F64) -> EndpointArc {
   EndpointArc { start: point(0, 0), end: point(8, 0), radius_x, radius_y }
@@ -89,4 +92,60 @@ test "a closed arc becomes two halves, and an empty one a point" {
   expect Arc(oval, pi, tau).to_endpoints() == :halves(across(4, 1), back)
   expect Arc(oval, 1, tau - 1e-12).to_endpoints() is :halves(_, _)
   expect Arc(oval, 0, 0).to_endpoints() == :point(point(8, 0))
+}
+
+test "radii are left alone only if they miss by eight roundings or less" {
+  (start, end) = each(
+    (point(0, 0), point(8, 0)),
+    (point(0, -1024), point(0, -1016)),
+    (point(-4, 1048576), point(4, 1048576)),
+  )
+
+  scale = 1.0.ldexp(each(-300, 0, 300))
+  roundings = each(-9.0, -7.5, 0.0, 7.5, 9.0)
+  radius = 4.0 + roundings * F64.epsilon() * max(start.max_abs_component(), end.max_abs_component())
+  form = EndpointArc {
+    ..across(radius * scale, radius * scale),
+    start: start * scale,
+    end: end * scale,
+  }
+
+  match form.fit() {
+    :enlarged(_, factor) => expect roundings < -8.0 and factor.is_near(4.0 / radius, 5e-16)
+    :fits(arc) => expect roundings > -8.0 and (arc.sweep == pi) == (roundings < 8.0)
+    :segment(_, _) | :point(_) => panic("it isn't degenerate")
+  }
+}
+
+test "small radii grow just enough to reach the ends, at any size" (seed: u64, is_large: Bool) {
+  var rng = random.new(seed)
+  for _ in 0..10 {
+    size = power_of_ten(edit rng, -100, 100)
+    (radius_x, radius_y) = (size * between(edit rng, 1, 4), size * between(edit rng, 1, 4))
+    ellipse = Ellipse(any_point(edit rng) * size, radius_x, radius_y, any_angle(edit rng))
+    half = Arc(ellipse, any_angle(edit rng), pi * any_sign(edit rng))
+    :single(form) = half.to_endpoints() else panic("it's open")
+    needed = 1.0 + power_of_ten(edit rng, -13, 10)
+    small = EndpointArc {
+      ..form,
+      radius_x: radius_x / needed,
+      radius_y: radius_y / needed,
+      is_large,
+    }
+
+    :enlarged(grown, factor) = small.fit() else panic("not enlarged")
+    expect (factor / needed).is_near(1, 2e-14)
+    for fraction in [0.0, 0.5, 1.0] {
+      error = distance(model.place(grown, fraction), model.place(half, fraction))
+      expect error <= 20.0 * model.rounding(ellipse)
+    }
+  }
+}
+
+test "the halves of a nearly closed arc run from its start to its own end" {
+  sweep = (tau - each(1e-14, 1e-11, 9e-8)) * each(1.0, -1.0)
+  arc = Arc(Ellipse(point(1, 2), 4, 3, 0.5), 1, sweep)
+  :halves(first, second) = arc.to_endpoints() else panic("it's nearly closed")
+  expect first.start == arc.start and second.end == arc.end and arc.start != arc.end
+  expect first.end == arc.point_at(0.5) and second.start == first.end
 }
