@@ -19,6 +19,7 @@
 - An arc's `start_angle` reads back between -pi and pi. Its sweep may be zero.
 - As in SVG, an endpoint arc ignores the sign of a radius, is a segment if a radius is zero, and is a point if its ends are equal.
 - A chord that's within eight roundings of a diameter is taken as one. The radii are then left alone, and nothing is reported.
+- `to_endpoints` gives `halves` for an arc that's within about 1e-7 radians of a whole turn. That angle grows with the square root of the largest coordinate over the minor radius. An arc whose ends are equal is a `point` only if it has no length.
 - A transform whose two axes are parallel to within eight roundings is flat, and gives a segment or a point.
 - A stretch where two curves stay within the tolerance is one meeting. Where they part slowly, its point is on both but may be anywhere along that stretch.
 - An ellipse that's thinner than the tolerance still has two sides, so where it passes through a wider one's outline, there are two crossings in one place.

@@ -96,22 +96,30 @@ fn EndpointArc.arc_over(self, chord: Chord, radius_x: F64, radius_y: F64) -> Arc
 
 pub type EndpointForm =
   | single(EndpointArc)
-  // The arc is closed, or so nearly that its ends can't place it.
+  // The ends are the same, or so nearly that they can't place the arc.
   | halves(EndpointArc, EndpointArc)
   | point(Point)  // The arc has no length.
 
-// Ends that are a small angle apart place the center to about 1e-16 divided by that angle. Below
-// this gap, two halves place it better.
-const nearly_closed = 1e-7
-
 pub fn Arc.to_endpoints(self) -> EndpointForm {
-  size = @sweep.abs()
-  if tau - size < nearly_closed or (size > pi and @start == @end) {
+  if @needs_halves() {
     middle = @point_at(0.5)
     return :halves(@between(@start, middle, false), @between(middle, @end, false))
   }
 
-  if @start == @end { :point(@start) } else { :single(@between(@start, @end, size > pi)) }
+  if @start == @end { :point(@start) } else { :single(@between(@start, @end, @sweep.abs() > pi)) }
+}
+
+fn Arc.needs_halves(self) -> Bool {
+  if @sweep.abs() <= pi {
+    // Round the tip of a needle, even a small arc can end where it began.
+    return @start == @end and plane.norm(@point_at(0.5) - @start) > @tolerance()
+  }
+
+  // On the unit circle, ends that are a small angle apart place the center to their rounding over
+  // that angle, and halves place it to the rounding's square root. For a circle about the origin,
+  // this prefers halves below an angle of 1e-7.
+  opening = tau - @sweep.abs()
+  @start == @end or opening * opening < 0.1 * @tolerance() / @ellipse.minor_radius()
 }
 
 fn Arc.between(self, start: Point, end: Point, is_large: Bool) -> EndpointArc {
