@@ -1,8 +1,9 @@
-import conics { Arc, Ellipse, EndpointArc, Meeting, Point, point }
+import conics { Arc, Ellipse, EndpointArc, Meeting, Point, Transform, point }
 import math { pi, tau }
 import random
 import ./samples {
-  any_angle, any_arc, any_ellipse, any_radius, between, distance, is_at, out_and_back,
+  any_angle, any_arc, any_ellipse, any_radius, between, distance, is_at, any_sized_arc, any_point,
+  power_of_ten, out_and_back,
 }
 
 fn circle(x: F64) -> Ellipse { Ellipse.circle(point(x, 0), 5) }
@@ -107,4 +108,49 @@ test "a joint that rounding has loosened doesn't hide a crossing" {
   longer = Arc(first.ellipse, -pi / 2, pi)
   meetings = meetings_of(out_and_back(longer, 1e9), out_and_back(second, 1e9))
   expect meetings.size == 2 and meetings.count(meeting => meeting is :crossing(_)) == 1
+}
+
+test "an arc that's warped about one of its ends still meets the original, at any size" (
+  seed: u64,
+) {
+  var rng = random.new(seed)
+  for _ in 0..20 {
+    (arc, amount) = (any_sized_arc(edit rng), power_of_ten(edit rng, -15, -1))
+    warp = if rng.below(2) == 0 {
+      Transform.stretch(1.0 + amount, 1.0 + amount)
+    } else {
+      Transform {
+        x_axis: point(1, 0) + any_point(edit rng) * amount,
+        y_axis: point(0, 1) + any_point(edit rng) * amount,
+      }
+    }
+
+    change = Transform { ..warp, offset: arc.end - warp.apply(arc.end) }
+    :arc(warped) = arc.transformed(change) else panic("it isn't flat")
+    expect arc.intersect(warped) != :apart and warped.intersect(arc) != :apart
+  }
+}
+
+test "thin arcs that are joined just beside their tips meet there" (seed: u64) {
+  var rng = random.new(seed)
+  for _ in 0..50 {
+    ellipse = Ellipse(any_point(edit rng), 1, power_of_ten(edit rng, -12, -6), any_angle(edit rng))
+    arc = Arc(ellipse, power_of_ten(edit rng, -7, -1), 1)
+    growth = 1.0 + power_of_ten(edit rng, -6, 0)
+    warp = Transform.stretch(growth, growth)
+    change = Transform { ..warp, offset: arc.start - warp.apply(arc.start) }
+    :arc(grown) = arc.transformed(change) else panic("it isn't flat")
+    expect arc.intersect(grown) is :overlaps(_, _)
+      or meetings_of(arc, grown).any(meeting => meeting.point() == arc.start)
+  }
+}
+
+test "a tiny arc touches itself once, or overlaps itself if it's longer than the tolerance" {
+  tolerances = each(0.0, 0.9, 1.1, 1.9, 2.1)
+  arc = Arc(circle(0), 0, tolerances * 1e-13)
+  expect if tolerances < 1.0 {
+    arc.intersect(arc) == :meets([:touching(arc.start)])
+  } else {
+    arc.intersect(arc) is :overlaps([_], [])
+  }
 }

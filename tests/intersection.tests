@@ -36,6 +36,15 @@ test "a needle that's thinner than the tolerance touches once, and not once for 
   expect circle(0, 1).intersect(Ellipse(point(1, 0), 1e-18, 0.5)) is :meets([:touching(_)])
 }
 
+test "a needle that lies along another touches it once" {
+  longer = Ellipse(
+    point(-0.2702934354272105, 1.8299591295963557e-15),
+    1.2750894416651715,
+    8.05340111543392e-15,
+  )
+  expect Ellipse(point(0, 0), 1, 8.21450852731277e-15).intersect(longer) is :meets([:touching(_)])
+}
+
 test "a tip that pokes out is two crossings, though its sides are within the tolerance" {
   x = -0.6488454072278451
   first = Ellipse(point(x, -0.6102964022662654), 8.988986779757457e-8, 0.8566415281346584, pi)
@@ -46,6 +55,18 @@ test "a tip that pokes out is two crossings, though its sides are within the tol
     3.141592653589759,
   )
   expect meetings_of(first, second).count(meeting => meeting is :crossing(_)) == 4
+}
+
+test "nested thin ellipses touch where their sides are within the tolerance" {
+  (shift, rotation) = (each(0.0, 5e-9, -5e-9), 0.3 * F64(each(0..10)))
+  (radii, grown) = (point(1, 1e-6), 1.0 + 1e-8)
+  outer = Ellipse(point(0, 0), radii.x * grown, radii.y * grown, rotation)
+  inner = each(
+    Ellipse(outer.axis * shift, radii.x, radii.y, rotation),
+    Ellipse(outer.axis * shift, radii.y, radii.x, rotation + pi / 2.0),
+  )
+
+  expect inner.intersect(outer) is :meets([:touching(_), :touching(_)])
 }
 
 test "two needles cross four times" {

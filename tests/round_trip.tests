@@ -2,9 +2,11 @@
 
 import conics { Arc, Ellipse, EndpointArc, Point, point }
 import math { pi, tau }
-import random
+import random { Rng }
 import ./model
-import ./samples { any_sized_arc, distance, out_and_back }
+import ./samples {
+  any_angle, any_point, any_sign, any_sized_arc, between, distance, out_and_back, power_of_ten,
+}
 
 fn fitted(form: EndpointArc) -> Arc {
   match form.fit() {
@@ -62,4 +64,92 @@ test "a nearly closed circle that was moved in from far away stays where it is" 
 test "an arc round a needle's tip isn't a point, though its ends are equal" {
   arc = Arc(Ellipse(point(0, 1), 1, 1e-20), -1, 2)
   expect arc.start == arc.end and distance(place_after_trip(arc, 0.5), point(1, 1)) <= 1e-15
+}
+
+test "an arc meets or overlaps what comes back, and only where both are" (seed: u64) {
+  var rng = random.new(seed)
+  for _ in 0..5 {
+    arc = any_sized_arc(edit rng)
+    :single(form) = arc.to_endpoints() else continue
+    back = fitted(form)
+    tolerance = max(model.tolerance(arc.ellipse), model.tolerance(back.ellipse))
+    common: List<Point> = match arc.intersect(back) {
+      :apart => panic("they have the same ends")
+      :meets(meetings) => meetings.map(meeting => meeting.point())
+      :overlaps(pieces, lone) =>
+        lone + pieces.flat_map(piece => [piece.start, piece.point_at(0.5), piece.end])
+    }
+
+    for found in common {
+      expect model.gap(arc, found) <= 2.0 * tolerance and model.gap(back, found) <= 2.0 * tolerance
+    }
+  }
+}
+
+fn any_plump_arc(edit rng: Rng, size: F64) -> Arc {
+  scale = power_of_ten(edit rng, -100, 100)
+  (radius_x, radius_y) = (scale * between(edit rng, 1, 3), scale * between(edit rng, 1, 3))
+  ellipse = Ellipse(any_point(edit rng) * scale, radius_x, radius_y, any_angle(edit rng))
+  Arc(ellipse, any_angle(edit rng), size * any_sign(edit rng))
+}
+
+fn after_trip(arc: Arc) -> Arc {
+  :single(form) = arc.to_endpoints() else panic("it's neither closed nor empty")
+  fitted(form)
+}
+
+test "an arc that its ends place well overlaps what comes back, from end to end" (seed: u64) {
+  var rng = random.new(seed)
+  for size in [between(edit rng, 0.2, 2.9), pi, between(edit rng, 3.4, 6)] {
+    arc = any_plump_arc(edit rng, size)
+    :overlaps([piece], []) = arc.intersect(after_trip(arc)) else panic("no single overlap")
+    expect piece.start == arc.start and piece.end == arc.end
+    expect piece.sweep.is_near(arc.sweep, 1e-13)
+  }
+}
+
+test "a very short arc and what comes back are one stretch" (seed: u64) {
+  var rng = random.new(seed)
+  size = power_of_ten(edit rng, -14, -1)
+  arc = any_plump_arc(edit rng, size)
+  match arc.intersect(after_trip(arc)) {
+    :overlaps([piece], []) => expect piece.start == arc.start and piece.end == arc.end
+    :meets([only]) => expect only.point() == arc.start or only.point() == arc.end
+    else => panic("not one stretch")
+  }
+}
+
+test "an arc that's just off half a turn meets what comes back at both ends" (seed: u64) {
+  var rng = random.new(seed)
+  size = pi + power_of_ten(edit rng, -16, -1) * any_sign(edit rng)
+  arc = any_plump_arc(edit rng, size)
+  match arc.intersect(after_trip(arc)) {
+    :overlaps([piece], []) => expect piece.start == arc.start and piece.end == arc.end
+    :meets([one, other]) =>
+      expect [arc.start, arc.end].all(end => one.point() == end or other.point() == end)
+    else => panic("an end was lost")
+  }
+}
+
+// Whether the outlines stay together round one of the tips, which joins the two sides' stretches.
+fn share_a_tip(first: Ellipse, second: Ellipse) -> Bool {
+  [0.0, pi].any(tip => {
+    gap = min(first.distance_to(second.point_at(tip)), second.distance_to(first.point_at(tip)))
+    gap <= max(model.tolerance(first), model.tolerance(second))
+  })
+}
+
+test "half of a thin ellipse meets what comes back at both ends" {
+  ellipse = Ellipse(point(0.3, 0.7), 1, each(1e-4, 1e-6, 1e-8), 0.1 * F64(each(1..30)))
+  for step in 0..30 {
+    arc = Arc(ellipse, 0.1 * F64(step), pi)
+    back = after_trip(arc)
+    match arc.intersect(back) {
+      :overlaps([piece], []) => expect piece.start == arc.start and piece.end == arc.end
+      :meets([_]) => expect share_a_tip(ellipse, back.ellipse)
+      :meets([one, other]) =>
+        expect [arc.start, arc.end].all(end => one.point() == end or other.point() == end)
+      else => panic("an end was lost")
+    }
+  }
 }

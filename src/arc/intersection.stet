@@ -16,6 +16,7 @@ pub fn Arc.intersect(self, other: Arc) -> ArcIntersection {
     :meets(all) => restrict(
       all,
       @joints_with(other, tolerance),
+      step => @ellipse.separation(step, tolerance) + other.ellipse.separation(step, tolerance),
       position => @includes(position, tolerance) and other.includes(position, tolerance),
     )
     :same => {
@@ -66,7 +67,8 @@ fn Arc.pieces_on(self, other: Arc, tolerance: F64) -> List<Arc> {
 
   pieces.filter(piece => {
     middle = piece.point_at(0.5)
-    has_length = [piece.start, piece.end].all(end => plane.norm(end - middle) > tolerance)
+    has_length = plane.norm(piece.end - piece.start) > tolerance
+      or [piece.start, piece.end].all(end => plane.norm(end - middle) > tolerance)
     has_length and other.includes(middle, tolerance / 2.0)
   })
 }

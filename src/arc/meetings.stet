@@ -24,19 +24,33 @@ pub fn Arc.intersect_line(self, line: Line) -> List<Meeting> {
   ends =
     [@start, @end].filter(end => line.direction.cross(end - line.point).abs() <= tolerance / 2.0)
   all = @ellipse.intersect_line_within(line, tolerance)
-  restrict(all, ends, position => @includes(position, tolerance))
+  restrict(
+    all,
+    ends,
+    step => @ellipse.separation(step, tolerance),
+    position => @includes(position, tolerance),
+  )
 }
 
 // Keeps those meetings of two whole curves that are on the parts in question. `ends` has the parts'
 // ends that are on both, and each stands in for the meeting that's nearest to it. At a shallow
 // angle, rounding can slide a meeting well past an end, and a joint would then be lost.
 // Callers choose ends by half the tolerance, so that each is sure to have a meeting of its own.
-fn restrict(meetings: [Meeting], ends: [Point], is_on_parts: fn(Point) -> Bool) -> List<Meeting> {
+fn restrict(
+  meetings: [Meeting],
+  ends: [Point],
+  separation: fn(Point) -> F64,
+  is_on_parts: fn(Point) -> Bool,
+) -> List<Meeting> {
   claim result.size <= meetings.size
 
   meetings.filter_map(meeting => {
-    joint =
-      ends.first_where(end => meetings.min_by(other => plane.norm(other.point() - end)) == meeting)
+    joint = ends.first_where(end => {
+      nearest =
+        meetings.min_by(other => (separation(other.point() - end), plane.norm(other.point() - end)))
+      nearest == meeting
+    })
+
     if joint is some(end) { return some(moved_to(meeting, end)) }
     if is_on_parts(meeting.point()) { some(meeting) } else { none }
   })

@@ -48,11 +48,14 @@ type Walk {
 type Side = inside | on_outline | outside
 
 // An angle on the walker, and the side of the host that its point is on.
-type Station { angle: F64, side: Side }
+type Station { angle: F64, side: Side, is_flank: Bool = false }
 
 fn Station.is_clear(self) -> Bool { @side is not :on_outline }
 
 fn Station.a_lap_later(self) -> Station { Station { ..self, angle: @angle + tau } }
+
+// The angle at which a walk from here next passes the given one.
+fn Station.next_pass(self, angle: F64) -> F64 { @angle + (angle - @angle).floor_mod(tau) }
 
 const vertex_angles: [F64; 4] = [0.0, 0.5 * pi, pi, 1.5 * pi]
 
@@ -90,20 +93,49 @@ fn Walk.stations(self) -> List<Station> {
 
   turns = @turning_angles()
   var stations = turns.map(angle => @station(angle))
+  @add_tips(edit stations, turns.size)
 
-  // A thin host's coordinates hide distances along it. So a turning point can be on the outline
-  // while a tip beside it is well clear, and then the tip has to count in its place.
+  // A flank that's on the outline can leave a tip between two stretches that are.
+  if @add_flanks(edit stations) { @add_tips(edit stations, 4) }
+  stations
+}
+
+// A thin host's coordinates hide distances along it. So a turning point can be on the outline while
+// a tip beside it is well clear, and then the tip has to count in its place.
+fn Walk.add_tips(self, edit stations: List<Station>, most_clear: Int) {
+  claim stations.count(Station.is_clear) <= max((old stations).count(Station.is_clear), most_clear)
+
   for vertex in vertex_angles {
-    if stations.count(Station.is_clear) >= turns.size { break }
-    tip = @station(turns[0] + (vertex - turns[0]).floor_mod(tau))
+    if stations.count(Station.is_clear) >= most_clear { break }
+    tip = @station(stations[0].next_pass(vertex))
     place = stations.partition_point(station => station.angle <= tip.angle)
     next = stations.get(place) else stations[0].a_lap_later()
     if tip.is_clear() and tip.side != stations[place - 1].side and tip.side != next.side {
       stations.insert(place, tip)
     }
   }
+}
 
-  stations
+// They also magnify distances across it. So the middle of a flat side can be on the outline while
+// the turning points, out at the tips, are clear. Returns whether there was such a flank.
+fn Walk.add_flanks(self, edit stations: List<Station>) -> Bool {
+  claim stations.count(Station.is_clear) == (old stations).count(Station.is_clear)
+
+  // The sides of a walker that's thinner than the tolerance touch as one, so one station is enough.
+  if @walker.minor_radius() <= @tolerance and not stations.all(Station.is_clear) { return false }
+
+  first = if @walker.radius_x < @walker.radius_y { 0.0 } else { 0.5 * pi }
+  var has_added = false
+  for vertex in [first, first + pi] {
+    // The true gap is at least this, which is quicker to find.
+    if @height(vertex).value.abs() * @host.minor_radius() > 2.0 * @tolerance { continue }
+    flank = Station { ..@station(stations[0].next_pass(vertex)), is_flank: true }
+    if flank.is_clear() { continue }
+    stations.insert(stations.partition_point(station => station.angle <= flank.angle), flank)
+    has_added = true
+  }
+
+  has_added
 }
 
 fn Walk.turning_angles(self) -> List<F64> {
@@ -141,13 +173,19 @@ fn Walk.meetings(self, stations: [Station]) -> List<Meeting> {
       meetings.push(:crossing(@crossing_between(from, ahead[passed])))
     } else if passed > 0 {
       // Both sides of a walker that's thinner than the tolerance can touch in one place.
-      touch = @walker.point_at(ahead[passed / 2].angle)
+      touch = @walker.point_at(touch_angle(ahead[..passed]))
       is_new = meetings.all(earlier => plane.norm(earlier.point() - touch) > 2.0 * @tolerance)
       if is_new { meetings.push(:touching(touch)) }
     }
   }
 
   meetings
+}
+
+// A turning point is where the curves are parallel, so it places a touch better than a flank does.
+fn touch_angle(stretch: [Station]) -> F64 {
+  turns = stretch.filter(station => not station.is_flank)
+  if turns.is_empty() { stretch[0].angle } else { turns[turns.size / 2].angle }
 }
 
 fn Walk.crossing_between(self, from: Station, to: Station) -> Point {
