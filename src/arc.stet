@@ -19,6 +19,9 @@ pub type Arc {
 
 // The sweep is at most one turn either way. The start angle is brought to between -pi and pi.
 pub fn Arc.new(ellipse: Ellipse, start_angle: F64, sweep: F64) -> Arc fails Problem {
+  claim succeeds == (start_angle.is_finite() and -tau <= sweep <= tau)
+  claim if succeeds { identical(result.ellipse, ellipse) and result.sweep == sweep }
+
   plane.check_finite(start_angle)
   plane.check_finite(sweep)
   if sweep.abs() > tau { fail :sweep_too_large }

@@ -20,18 +20,30 @@ pub type Ellipse {
   pub readonly rotation: F64,
   pub readonly axis: Point,
 }
+  // However it was made, its numbers are in the range that README.md gives.
+  claim is_in_range(@center, @radius_x, @radius_y, @rotation)
+
+spec fn is_in_range(center: Point, radius_x: F64, radius_y: F64, rotation: F64) -> Bool {
+  1e-150 <= radius_x <= 1e150
+    and 1e-150 <= radius_y <= 1e150
+    and center.x.abs() <= 1e150
+    and center.y.abs() <= 1e150
+    and max(center.x.abs(), center.y.abs()) + max(radius_x, radius_y) <= 1e150
+    and rotation.is_finite()
+}
 
 pub fn Ellipse.new(center: Point, radius_x: F64, radius_y: F64, rotation: F64 = 0.0) -> Ellipse
     fails Problem {
+  claim succeeds == is_in_range(center, radius_x, radius_y, rotation)
   claim if succeeds { result.radius_x == radius_x and result.radius_y == radius_y }
+  claim if succeeds { result.center == center and result.rotation == rotation }
 
   plane.check_point(center)
   plane.check_radius(radius_x)
   plane.check_radius(radius_y)
   plane.check_finite(rotation)
-  ellipse = Ellipse { center, radius_x, radius_y, rotation, axis: direction_at(rotation) }
-  plane.check_coordinate(ellipse.reach())
-  ellipse
+  plane.check_coordinate(reach(center, max(radius_x, radius_y)))
+  Ellipse { center, radius_x, radius_y, rotation, axis: direction_at(rotation) }
 }
 
 pub fn Ellipse.circle(center: Point, radius: F64) -> Ellipse fails Problem {
@@ -78,10 +90,10 @@ pub fn Ellipse.half_axes(self) -> (Point, Point) {
 }
 
 // How near a point has to be to the outline to count as on it.
-pub fn Ellipse.tolerance(self) -> F64 { @reach() * plane.relative_tolerance }
+pub fn Ellipse.tolerance(self) -> F64 { reach(@center, @major_radius()) * plane.relative_tolerance }
 
 // No coordinate of the outline is larger than this.
-fn Ellipse.reach(self) -> F64 { @center.max_abs_component() + @major_radius() }
+fn reach(center: Point, major_radius: F64) -> F64 { center.max_abs_component() + major_radius }
 
 // Takes a step on the unit circle to the matching step on the ellipse.
 fn Ellipse.stretch(self, step: Point) -> Point {

@@ -73,11 +73,37 @@ pub type FivePointFit = unique(Equation) | repeated_point | four_in_line
 pub fn Equation.through(points: [Point]) -> FivePointFit fails Problem {
   require points.size == 5
 
-  triples = points.map(triple_of)
-  equation = Equation.from_big(projective.conic_through(triples))
+  claim if succeeds and result is :unique(found) {
+    found.kind() is not :plane and every i in 0..5 {
+      projective.value_at(found.coefficients, triple_of(points[i])) == 0
+    }
+  }
+
+  equation = through_triples(points.map(triple_of))
   if equation.kind() is not :plane { return :unique(equation) }
   is_repeated = points.any(one => points.count(other => other == one) > 1)
   if is_repeated { :repeated_point } else { :four_in_line }
+}
+
+fn through_triples(triples: [Triple]) -> Equation {
+  require triples.size == 5
+
+  claim every i in 0..5 { projective.value_at(result.coefficients, triples[i]) == 0 }
+
+  conic = projective.conic_through(triples)
+  equation = Equation.from_big(conic)
+  prove every i in 0..5 { projective.value_at(equation.coefficients, triples[i]) == 0 } by {
+    spec p = triples[i]
+    quadratic.reducing_keeps_the_solutions(
+      conic.terms(),
+      equation.coefficients.terms(),
+      p.x.value(),
+      p.y.value(),
+      p.w.value(),
+    )
+  }
+
+  equation
 }
 
 fn triple_of(position: Point) -> Triple fails Problem {

@@ -101,12 +101,36 @@ pub type EndpointForm =
   | point(Point)  // The arc has no length.
 
 pub fn Arc.to_endpoints(self) -> EndpointForm {
+  // A path that's written out has no break in it.
+  claim match result {
+    :single(whole) => identical((whole.start, whole.end), (@start, @end))
+      and @has_shape_of(whole)
+      and whole.is_large == (@sweep.abs() > pi)
+      and whole.start != whole.end
+    :halves(first, second) => identical(
+      (first.start, first.end, second.end),
+      (@start, second.start, @end),
+    )
+      and @has_shape_of(first)
+      and @has_shape_of(second)
+      and not first.is_large
+      and not second.is_large
+    :point(only) => only == @start and only == @end
+  }
+
   if @needs_halves() {
     middle = @point_at(0.5)
     return :halves(@between(@start, middle, false), @between(middle, @end, false))
   }
 
   if @start == @end { :point(@start) } else { :single(@between(@start, @end, @sweep.abs() > pi)) }
+}
+
+spec fn Arc.has_shape_of(self, form: EndpointArc) -> Bool {
+  identical(
+    (form.radius_x, form.radius_y, form.rotation),
+    (@ellipse.radius_x, @ellipse.radius_y, @ellipse.rotation),
+  ) and form.is_positive == (@sweep >= 0.0)
 }
 
 fn Arc.needs_halves(self) -> Bool {

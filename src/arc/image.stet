@@ -7,6 +7,13 @@ pub type ArcImage = arc(Arc) | segment(Point, Point) | point(Point)
 
 // Each fraction of the new arc is the image of the same fraction of this one.
 pub fn Arc.transformed(self, change: Transform) -> ArcImage fails Problem {
+  // So arcs that were joined stay joined, to the last bit.
+  claim if succeeds and result is :arc(moved) {
+    identical((moved.start, moved.end), (change.apply(@start), change.apply(@end)))
+  }
+
+  claim if succeeds { (result is :arc(_)) == not change.is_flat() }
+
   image = @ellipse.transformed(change)
   (start, end) = (change.apply(@start), change.apply(@end))
   axes = @ellipse.axes_after(change) else return :point(start)

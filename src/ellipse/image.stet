@@ -12,6 +12,8 @@ pub fn Ellipse.from_axes(center: Point, first: Point, second: Point) -> EllipseI
 }
 
 pub fn Ellipse.transformed(self, change: Transform) -> EllipseImage fails Problem {
+  claim if succeeds { (result is :ellipse(_)) == not change.is_flat() }
+
   transform.check_transform(change)
   center = change.apply(@center)
   plane.check_point(center)

@@ -1,4 +1,4 @@
-// Why multiplying a polynomial through changes neither its kind nor its lowest terms.
+// Why multiplying a polynomial through keeps its kind, its solutions and its lowest terms.
 
 part of quadratic
 
@@ -50,6 +50,17 @@ pub proof fn reducing_keeps_the_kind(q: Terms, lowest: Terms) {
   claim lowest.kind() == q.kind()
 
   if q.content() != 0 { scaling_keeps_the_kind(lowest, q.content()) }
+}
+
+pub proof fn reducing_keeps_the_solutions(q: Terms, lowest: Terms, x: Int, y: Int, w: Int) {
+  require q.reduces_to(lowest)
+
+  claim (lowest.at(x, y, w) == 0) == (q.at(x, y, w) == 0)
+
+  if q.content() != 0 {
+    prove lowest.times(q.content()).at(x, y, w) == lowest.at(x, y, w) * q.content()
+    product(lowest.at(x, y, w), q.content())
+  }
 }
 
 proof fn scaling_keeps_the_kind(q: Terms, k: Int) {
