@@ -21,7 +21,7 @@ test "an arc may be a whole turn, or a single point" {
 }
 
 expect Arc(oval(), 1.5 * pi, 1).start_angle == -0.5 * pi
-expect Arc(oval(), 0, 6.3) fails :sweep_too_large
+expect Arc(oval(), 0, each(6.3, -6.3)) fails :sweep_too_large
 expect Arc(oval(), 0, F64.nan()) fails :not_finite
 
 test "bounds hold the arc, which reaches each side" (seed: u64) {
