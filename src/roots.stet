@@ -36,3 +36,14 @@ expect rising_root(0, 2, t => Sample { value: t * t - 2.0, slope: 2.0 * t })
 expect rising_root(0, 3, t => Sample { value: t * t - t, slope: 2.0 * t - 1.0 }) == 1.0
 expect rising_root(0, 1, t => Sample { value: t.sin(), slope: t.cos() }) == 0.0
 expect rising_root(-1, 2, t => Sample { value: t * t * t, slope: 3.0 * t * t }).is_near(0, 2e-15)
+
+// Bisection alone finds the same roots, so only the count would show that this had broken.
+test "Newton's method finds a simple root in a few steps" {
+  var steps = 0
+  _ = rising_root(0, 2, t => {
+    steps += 1
+    Sample { value: t * t - 2.0, slope: 2.0 * t }
+  })
+
+  expect steps <= 7
+}

@@ -62,3 +62,14 @@ test "the bounds of a short arc of a large circle hold its slight bulge" {
   expect distance(arc.bounds().min, bulge.min(-end.abs())) <= slack
   expect distance(arc.bounds().max, bulge.max(end.abs())) <= slack
 }
+
+test "the fractions 0 and 1 give the arc's own ends, to the last bit" {
+  form = EndpointArc { start: point(0.1, 0.2), end: point(0.7, 0.3), radius_x: 900, radius_y: 700 }
+  :fits(arc) = form.fit() else panic("no fit")
+  expect arc.point_at(0) == form.start and arc.tangent_at(0).point == form.start
+  expect arc.point_at(1) == form.end and arc.tangent_at(1).point == form.end
+}
+
+expect not oval()
+  .bounds()
+  .contains(each(point(2.1, 0), point(-2.1, 0), point(0, 1.1), point(0, -1.1)))

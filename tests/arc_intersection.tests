@@ -57,6 +57,7 @@ test "overlaps match those of sets of half hours" (seed: u64, first: Hours, seco
     :meets(meetings) => expect hours == 0 and meetings.size == lone
     :overlaps(pieces, points) => {
       expect pieces.size == (if hours == 12 { 1 } else { stretches }) and points.size == lone
+      expect pieces.all(piece => piece.start_angle.abs() <= pi)
       swept = math.sum_of(pieces, piece => piece.sweep)
       expect swept.is_near(tau * F64(hours * Int(first.sweep).sign()) / 12.0, 1e-11)
       for mark in both {

@@ -1,6 +1,6 @@
 import conics { Ellipse, Equation, point }
 import random
-import ./samples { any_ellipse, is_on, level, outline }
+import ./samples { any_ellipse, any_sized_ellipse, is_on, level, outline }
 
 expect Equation.from_ellipse(Ellipse(point(1, -2), 3, 2)) == Equation(4, 0, 9, -8, 36, 4)
 expect Equation.from_ellipse(Ellipse(point(0.5, 0), 1, 1, 0.7)) == Equation(4, 0, 4, -4, 0, -3)
@@ -60,4 +60,22 @@ test "points on a grid settle a conic unless two coincide or four are in line" (
     points.any(p => points.any(q => p != q and points.count(r => (q - p).cross(r - p) == 0.0) >= 4))
   expect if is_in_line { fit == :four_in_line } else { fit is :unique(_) }
   expect Equation.through([points[4], points[0], points[1], points[2], points[3]]) == fit
+}
+
+test "five points are read exactly, whatever their sizes" (seed: u64) {
+  var rng = random.new(seed)
+
+  // These have 26 bits, so their squares are exact, and fill a float.
+  xs = List.filled_by(
+    5,
+    i => F64((1 << 25) + rng.below(1 << 25)).ldexp(80 * (i - 3) + rng.below(70)),
+  )
+  expect Equation.through(xs.map(x => point(x, -x * x))) == :unique(Equation(1, 0, 0, 0, 1, 0))
+}
+
+test "an ellipse is the same after a trip through its equation, at any size" (seed: u64) {
+  var rng = random.new(seed)
+  ellipse = any_sized_ellipse(edit rng)
+  :ellipse(back) = Equation.from_ellipse(ellipse).shape() else panic("wrong kind")
+  expect back.center == ellipse.center and ellipse.intersect(back) == :same
 }

@@ -1,7 +1,10 @@
-import conics { Bounds, Ellipse, Line, point }
+import conics { Arc, Bounds, Ellipse, Line, point }
 import math { pi }
 import random
-import ./samples { any_angle, any_ellipse, distance, is_on, level, outline }
+import ./model
+import ./samples {
+  any_angle, any_ellipse, any_point_around, any_sized_ellipse, distance, is_on, level, outline,
+}
 
 test "an ellipse that's turned a quarter stays exactly upright" {
   ellipse = Ellipse(point(1, 2), 5, 3, pi / 2)
@@ -51,4 +54,24 @@ test "the whole ellipse is to the left of a tangent" (seed: u64) {
   tangent = ellipse.tangent_at(any_angle(edit rng))
   expect is_on(ellipse, tangent.point) and tangent.direction.length().is_near(1, 1e-15)
   expect outline(ellipse).all(sample => tangent.direction.cross(sample - tangent.point) >= -1e-12)
+}
+
+test "a tangent passes through its point and doesn't cut the ellipse, at any size" (seed: u64) {
+  var rng = random.new(seed)
+  whole = Arc(any_sized_ellipse(edit rng), -pi, 2.0 * pi)
+  (viewer, slack) = (any_point_around(edit rng, whole), 8.0 * model.rounding(whole.ellipse))
+  (tangents, miss): (List<Line>, F64) = match whole.ellipse.tangents_from(viewer) {
+    :inside => {
+      expect level(whole.ellipse, viewer) < 0.0
+      return
+    }
+    :on_outline(only) => ([only], model.tolerance(whole.ellipse))
+    :outside(first, second) => ([first, second], 8.0 * F64.epsilon() * viewer.length())
+  }
+
+  for tangent in tangents {
+    expect tangent.direction.cross(viewer - tangent.point).abs() <= miss + slack
+    expect model.least(whole, sample => tangent.direction.cross(sample - tangent.point)).abs()
+      <= slack
+  }
 }

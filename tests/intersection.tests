@@ -45,6 +45,18 @@ test "a needle that lies along another touches it once" {
   expect Ellipse(point(0, 0), 1, 8.21450852731277e-15).intersect(longer) is :meets([:touching(_)])
 }
 
+test "both sides of a needle cross, though it's thinner than the tolerance" {
+  meetings = meetings_of(Ellipse(point(0.1, 0), 9, 1e-30, 0.3 * F64(each(0..10))), circle(0, 1))
+  expect meetings is [:crossing(_), :crossing(_), :crossing(_), :crossing(_)]
+}
+
+test "a touch that's just beside the middle of a side isn't moved there" {
+  touch = point(1e-7.sin(), 1e-7.cos())
+  [:touching(found)] =
+    meetings_of(circle(0, 1), Ellipse.circle(touch * 3.0, 2)) else panic("no touch")
+  expect is_at(found, touch.x, touch.y)
+}
+
 test "a tip that pokes out is two crossings, though its sides are within the tolerance" {
   x = -0.6488454072278451
   first = Ellipse(point(x, -0.6102964022662654), 8.988986779757457e-8, 0.8566415281346584, pi)

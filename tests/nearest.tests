@@ -120,3 +120,9 @@ test "a short arc of a large circle has its nearest point inside it, or at the n
   :single(found) = arc.nearest(target) else panic("not just one")
   expect distance(found, expected) <= 4.0 * model.rounding(arc.ellipse)
 }
+
+test "an arc's tied points are in order along it" {
+  turn = each(1.0, -1.0)
+  expect Arc(oval(), -2.0 * turn, 4.0 * turn).nearest(point(0, 0))
+    == :tied([point(0, -3.0 * turn), point(0, 3.0 * turn)])
+}

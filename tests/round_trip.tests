@@ -61,6 +61,11 @@ test "a nearly closed circle that was moved in from far away stays where it is" 
   expect distance(place_after_trip(arc, 0.25), arc.point_at(0.25)) <= 1e-3
 }
 
+test "a nearly closed, thin ellipse stays where it is" {
+  arc = Arc(Ellipse(point(0, 0), 1, 1e-8, 0.5), F64(each(1..6)), tau - each(2e-7, 1e-5))
+  expect distance(place_after_trip(arc, 0.25), arc.point_at(0.25)) <= 3e-4
+}
+
 test "an arc round a needle's tip isn't a point, though its ends are equal" {
   arc = Arc(Ellipse(point(0, 1), 1, 1e-20), -1, 2)
   expect arc.start == arc.end and distance(place_after_trip(arc, 0.5), point(1, 1)) <= 1e-15

@@ -28,8 +28,8 @@ test "a sheared circle's radii are the golden ratio and its inverse" {
   expect sheared.radius_x.is_near(golden, 1e-15) and sheared.radius_y.is_near(1.0 / golden, 1e-15)
 }
 
-test "a turned circle is still exactly a circle" {
-  turn = Transform.rotate(F64(each(0..20)))
+test "a turned or mirrored circle is still exactly a circle" {
+  turn = Transform.rotate(F64(each(0..20))).then(Transform.stretch(1, each(1.0, -1.0)))
   :ellipse(turned) = Ellipse(point(1, 2), 3, 3, 0.4).transformed(turn) else panic("flat")
   expect turned.radius_x == turned.radius_y
 }
