@@ -97,6 +97,7 @@ test "a closed arc becomes two halves, and an empty one a point" {
 test "radii are left alone only if they miss by eight roundings or less" {
   (start, end) = each(
     (point(0, 0), point(8, 0)),
+    (point(8, 0), point(0, 0)),
     (point(0, -1024), point(0, -1016)),
     (point(-4, 1048576), point(4, 1048576)),
   )

@@ -89,3 +89,15 @@ test "an arc whose ends are equal is a point if it stays within the tolerance of
   spike = Arc(Ellipse(point(0, 5), gap, 1e-30), -pi / 2, pi)
   expect (spike.to_endpoints() is :point(_)) == (gap < tolerance)
 }
+
+test "a line through the origin has no tolerance of its own, and touches within the ellipse's" {
+  gap = each(gaps)
+  circle = Ellipse.circle(point(2.5 + gap, 0), 2.5)
+  expect circle.intersect_line(Line(point(0, 0), point(0, 1))).is_empty() == (gap > tolerance)
+}
+
+test "a needle is the same as a longer one only within the tolerance" {
+  gap = each(gaps)
+  (shorter, longer) = (Ellipse(point(0, 0), 5, 1e-20), Ellipse(point(0, 0), 5.0 + gap, 1e-20))
+  expect (shorter.intersect(longer) is :same) == (gap < tolerance)
+}
