@@ -59,7 +59,6 @@ pub proof fn reducing_keeps_the_solutions(q: Terms, lowest: Terms, x: Int, y: In
 
   if q.content() != 0 {
     prove lowest.times(q.content()).at(x, y, w) == lowest.at(x, y, w) * q.content()
-    product(lowest.at(x, y, w), q.content())
   }
 }
 
@@ -109,7 +108,6 @@ proof fn euclid_scales(x: Int, y: Int, k: Int) {
 
   if y != 0 {
     spec remainder = x.floor_mod(y)
-    product(remainder, k)
     euclid_scales(y, remainder, k)
   }
 }
@@ -131,9 +129,9 @@ proof fn content_divides(q: Terms) {
   // Each step peels one coefficient off the chain of gcds.
   divides_both(content, euclid(of_four, q.b), q.a)
   divides_both(content, of_four, q.b)
-  divides_both(content, of_three, q.c)
-  divides_both(content, of_two, q.d)
-  divides_both(content, q.f, q.e)
+  divides_both(content, of_three, q.c)  // That leaves the gcd of d, e and f.
+  divides_both(content, of_two, q.d)    // That leaves the gcd of e and f.
+  divides_both(content, q.f, q.e)       // The chain begins with these two.
 }
 
 proof fn divides_both(divisor: Int, x: Int, y: Int) {
