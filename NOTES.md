@@ -4,6 +4,7 @@
 - **When do two curves given in floats touch, or coincide?** The spec asks for exactness only of equations. Circles of radius 0.1 and 0.2 whose centers are 0.3 apart don't touch exactly in floats, but their author means them to. So a gap that rounding could explain counts as no gap. Equations get no such allowance.
 - **Is a circle its own kind?** Here it's an ellipse whose radii are equal.
 - **Which endpoint form is meant?** Here it's SVG's, with angles in radians.
+- **Should `to_endpoints` split an arc that's near half a turn?** Its rounded ends place it poorly, so it can come back beyond the tolerance of rule 3. README.md says how far. Two halves would place it better, but every semicircle would then be two arcs in a path. Here it stays `single`.
 
 ## Rules that must always hold
 1. An equation with integer coefficients is never given the wrong kind, however large they are.
@@ -18,10 +19,12 @@
 - An ellipse keeps the radii and rotation that it was given. One that comes from an equation or a transform has its major radius as `radius_x`.
 - An arc's `start_angle` reads back between -pi and pi. Its sweep may be zero.
 - As in SVG, an endpoint arc ignores the sign of a radius, is a segment if a radius is zero, and is a point if its ends are equal.
-- A chord that's within eight roundings of a diameter is taken as one. The radii are then left alone, and nothing is reported.
+- A chord is taken as a diameter if half its length is within eight roundings of half that diameter's. A rounding is 2⁻⁵² of the ends' largest coordinate. The radii are then left alone, and nothing is reported.
 - `to_endpoints` gives `halves` for an arc that's within about 1e-7 radians of a whole turn. That angle grows with the square root of the largest coordinate over the minor radius. An arc whose ends are equal is a `point` only if it has no length.
 - A transform whose two axes are parallel to within eight roundings is flat, and gives a segment or a point.
-- A stretch where two curves stay within the tolerance is one meeting. Where they part slowly, its point is on both but may be anywhere along that stretch.
+- A stretch where two curves stay within the tolerance is one meeting. Where they part slowly, its point is on both but may be anywhere along that stretch. For arcs, the stretch is that of their whole ellipses, so it may join two ends across an opening.
+- A line has its own tolerance, 1e-13 of the largest coordinate of its `point`. Where two curves meet, the larger tolerance applies.
+- Meetings with a line are in order along the line.
 - An ellipse that's thinner than the tolerance still has two sides, so where it passes through a wider one's outline, there are two crossings in one place.
 - An arc's tolerance comes from its whole ellipse, so a short arc with a huge radius is judged coarsely. One that was moved in from far away keeps an allowance for the rounding that it had there.
 - A meeting at an arc's end is given as exactly that end. It's called crossing or touching by what the whole curves do there, and arcs of one ellipse that only share ends are touching.

@@ -38,7 +38,7 @@ Angles are in radians, and grow from the x axis toward the y axis. The point at 
 | `Ellipse.from_axes(center, first, second)` | `ellipse`, `segment` or `point`. The axes needn't be at right angles |
 | `Arc(ellipse, start_angle, sweep)` | An arc of up to one turn, either way |
 | `EndpointArc { … }.fit()` | `fits`, `enlarged` with the factor, `segment` or `point` |
-| `arc.to_endpoints()` | `single`, `halves` for a closed arc, or `point` |
+| `arc.to_endpoints()` | `single`, `halves` for a closed or nearly closed arc, or `point` |
 | `Transform.translate`, `stretch`, `shear`, `rotate` | A transform, which has `then` and `apply` |
 
 | Call | On an ellipse | On an arc |
@@ -57,6 +57,11 @@ Angles are in radians, and grow from the x axis toward the y axis. The point at 
 
 **Ellipses and arcs are floats.** Two places count as one if they're within `ellipse.tolerance()`, which is 1e-13 of the largest coordinate that the ellipse could reach. So a tangent that the package gave you touches once, and an ellipse is the `same` after a trip through its equation.
 
+**The endpoint form can lose more than that.** An arc that goes through `to_endpoints` and `fit` keeps its ends exactly, but its center has to be found again from them.
+- Near half a turn or a whole one, the curve can move by about 1e-7 of its major radius, times the square root of its largest coordinate over its minor radius. It then `meets` the original instead of overlapping it.
+- A very short arc stays in place, but may be on a different ellipse, and then `meets` the original once.
+- A thin, tilted arc moves more at any sweep, and may come back `enlarged`. If it's thinner than one rounding of its coordinates, the factor can be huge.
+
 **Bad numbers fail with a `Problem`.** That covers NaN, infinities, coordinates beyond 1e150 and radii below 1e-150, past which squares soon leave a float's range. These are a caller's mistakes, and panic: giving `through` other than five points, and giving `point_at` or `tangent_at` a fraction outside 0 to 1 or an angle that isn't finite.
 
 In bench/main.stet, a nearest point took about 1 µs, intersecting two ellipses 4 µs, two arcs 8 µs, and the exact conic through five points 20 µs.
@@ -65,9 +70,19 @@ In bench/main.stet, a nearest point took about 1 µs, intersecting two ellipses 
 The proofs are about calls that return.
 - For integer coefficients of any size, `kind` agrees with the textbook's table of invariants, and `shape` gives the same case or fails. Apart from that table, an equation that's called imaginary or a contradiction has no rational solution, and one that's called a point has none but its center.
 - Multiplying integer coefficients through by a nonzero integer or fraction gives an equal `Equation`. Reading floats as integers is only tested.
-- The polynomial that's built from five points is zero at each of them, once they've been read as integers. That it's all zeros only for a repeated point or four in line is only tested.
+- A `unique` equation through five points isn't 0 = 0, and each point solves it, once it's been read as integers. That reading, and that `unique` is the answer unless a point is repeated or four are in line, are only tested.
 - `meets` holds one to four points, for two ellipses or two arcs, and a line gives at most two. That they're the right points, and all of them, is only tested.
-- When `fit` gives an arc, its `start` and `end` are the given ones. `fits` keeps the size of both radii, and `enlarged` multiplies both by the factor that it reports, which is above 1. That the curve reaches those ends, and that the factor is just enough, is only tested.
+- When `fit` gives an arc, its `start` and `end` are the given ones. `fits` keeps the size of both radii, and `enlarged` multiplies both by the factor that it reports, which is above 1. That it gives an arc when it should, that the curve reaches those ends, and that the factor is just enough, are only tested.
+- `to_endpoints` keeps the arc's two ends, radii, rotation and direction. A `single` is large just when the arc is over half a turn, and `halves` join each other. That they join at the arc's middle, and which form is chosen, are only tested.
+- A transformed arc's ends are exactly what `apply` makes of the old ones, so joined arcs stay joined. An image is a segment or a point just when the transform `is_flat`. `apply` and `is_flat` themselves are only tested.
+- Every `Ellipse`, however it was made, has a finite rotation, and a center and radii within the range above. `Ellipse(…)` accepts all such numbers, unless the center's larger coordinate plus the major radius is beyond 1e150. `Arc(…)` accepts just a finite angle with a sweep of up to one turn. The other calls' refusals are only tested.
 
 ## What's only tested
-Every position and size: an equation's shape, an ellipse's equation, transforms, bounds, tangents, nearest points, intersections and overlaps. The tests compare them with dense samples of each curve, with round trips, and with pairs of ellipses that are built to meet at known points in each pattern of contact. They also try floats from the ends of their range, and expect a finite answer or a failure.
+Every other position and size: an equation's shape, an ellipse's equation, transforms, bounds, tangents, nearest points, intersections, their order along a line, and overlaps.
+- Ordinary curves are compared with dense samples and with round trips. Pairs of ellipses are built to meet at known points, in each pattern of contact.
+- An arc's bounds, nearest point and image, and an ellipse's tangents, are compared with a plain model, tests/model.tests. They have to agree to between 8 and 20 roundings of the largest coordinate, or to the tolerance where that applies. The sizes run from 1e-100 to 1e100, and include needles, specks far from the origin, very short arcs, and those just off half a turn or a whole one.
+- The same arcs go through their endpoint form. Each is compared with its original at nine points, and a `single` is intersected with it.
+- The tolerances of ellipses and lines, and the "eight roundings" of NOTES.md, are tried from just inside and just outside.
+- Floats from the ends of their range have to give a finite answer or a failure. It isn't proved that no call panics.
+
+The caller's mistakes that are listed above are checked at run time.
