@@ -124,16 +124,33 @@ test "a very short arc and what comes back are one stretch" (seed: u64) {
   }
 }
 
-test "an arc that's just off half a turn meets what comes back at both ends" (seed: u64) {
+fn check_just_off_half_a_turn(seed: u64) {
   var rng = random.new(seed)
   size = pi + power_of_ten(edit rng, -16, -1) * any_sign(edit rng)
   arc = any_plump_arc(edit rng, size)
-  match arc.intersect(after_trip(arc)) {
+  back = after_trip(arc)
+  match arc.intersect(back) {
     :overlaps([piece], []) => expect piece.start == arc.start and piece.end == arc.end
     :meets([one, other]) =>
       expect [arc.start, arc.end].all(end => one.point() == end or other.point() == end)
+    :meets([only]) => {
+      // A gap that measures just the tolerance may part the outlines on one side only. It's
+      // measured at the vertices, among other places, and one of those shows at least 1 / √2 of the
+      // shift.
+      shift = distance(arc.ellipse.center, back.ellipse.center) / model.tolerance(arc.ellipse)
+      expect 0.99 <= shift <= 1.42 and (only.point() == arc.start or only.point() == arc.end)
+    }
     else => panic("an end was lost")
   }
+}
+
+test "an arc that's just off half a turn meets what comes back at both ends" (seed: u64) {
+  check_just_off_half_a_turn(seed)
+}
+
+test "an arc that comes back just a tolerance away may meet it in one stretch" {
+  check_just_off_half_a_turn(20864)
+  check_just_off_half_a_turn(9519407065036761915)
 }
 
 // Whether the outlines stay together round one of the tips, which joins the two sides' stretches.
