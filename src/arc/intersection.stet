@@ -12,21 +12,22 @@ pub fn Arc.intersect(self, other: Arc) -> ArcIntersection {
   claim if result is :meets(meetings) { 1 <= meetings.size <= 4 }
 
   tolerance = max(@tolerance(), other.tolerance())
+  joints = @joints_with(other, tolerance)
   found = match @ellipse.intersect_within(other.ellipse, tolerance) {
     :meets(all) => restrict(
       all,
-      @joints_with(other, tolerance),
+      joints,
       step => @ellipse.separation(step, tolerance) + other.ellipse.separation(step, tolerance),
       position => @includes(position, tolerance) and other.includes(position, tolerance),
     )
     :same => {
       pieces = @pieces_on(other, tolerance)
-      joints = @joints_with(other, tolerance)
       lone = joints.filter(joint => not pieces.any(piece => piece.includes(joint, tolerance)))
       if not pieces.is_empty() { return :overlaps(pieces, lone) }
       lone.map(joint => Meeting.touching(joint))
     }
-    :apart | :inside | :surrounds => return :apart
+    // Needles that lie side by side can be within the tolerance, and yet not be found to meet.
+    :apart | :inside | :surrounds => joints.first_items(1).map(joint => Meeting.touching(joint))
   }
 
   if found.is_empty() { :apart } else { :meets(found) }
@@ -49,7 +50,7 @@ fn Arc.ends_on(self, other: Arc, margin: F64) -> List<Point> {
 
   // The ellipse is quicker to measure than the arc, and rules out most ends.
   [@start, @end].filter(
-    end => other.ellipse.gap_to(end) <= 2.0 * margin and other.gap_to(end) <= margin
+    end => other.ellipse.least_gap_to(end) <= 2.0 * margin and other.gap_to(end) <= margin
   )
 }
 

@@ -30,6 +30,11 @@ internal fn Ellipse.gap_to(self, target: Point) -> F64 {
   plane.norm(@stretch(direction_at(@nearest_foot(target))) - (target - @center))
 }
 
+// `gap_to` is at least this, which takes no search.
+internal fn Ellipse.least_gap_to(self, target: Point) -> F64 {
+  (plane.norm(@shrink(target - @center)) - 1.0).abs() * @minor_radius()
+}
+
 internal fn Ellipse.nearest_foot(self, target: Point) -> F64 {
   normals.nearest_foot(@radii(), @local(target))
 }
