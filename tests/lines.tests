@@ -1,4 +1,4 @@
-import conics { Arc, Ellipse, Line, point }
+import conics { Arc, Ellipse, EndpointArc, Line, point }
 import math { pi }
 import random
 import ./samples {
@@ -150,4 +150,12 @@ test "an arc that was moved in from far away still has the tangents at its ends"
     [only] = arc.tangents_from(expected.point) else panic("not just one")
     expect distance(only.direction, expected.direction) <= 1e-6
   }
+}
+
+test "the corner where an arc's two end tangents cross sees both of them" {
+  form = EndpointArc { start: point(0, 0), end: point(1, 0.4), radius_x: 1000, radius_y: 1000 }
+  :fits(arc) = form.fit() else panic("no fit")
+  corner = point(0.5001077033117597, 0.19973074172060085)
+  [last, first] = arc.tangents_from(corner) else panic("not two tangents")
+  expect distance(first.point, form.start) <= 1e-9 and distance(last.point, form.end) <= 1e-9
 }
