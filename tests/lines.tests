@@ -1,9 +1,10 @@
 import conics { Arc, Ellipse, EndpointArc, Line, point }
 import math { pi }
 import random
+import ./model
 import ./samples {
   any_angle, any_arc, any_ellipse, any_point, any_sign, between, distance, is_at, is_on, level,
-  out_and_back, power_of_ten,
+  any_sized_arc, out_and_back, power_of_ten,
 }
 
 fn oval() -> Ellipse { Ellipse(point(0, 0), 5, 3) }
@@ -158,4 +159,26 @@ test "the corner where an arc's two end tangents cross sees both of them" {
   corner = point(0.5001077033117597, 0.19973074172060085)
   [last, first] = arc.tangents_from(corner) else panic("not two tangents")
   expect distance(first.point, form.start) <= 1e-9 and distance(last.point, form.end) <= 1e-9
+}
+
+test "a point on one of an arc's tangents sees that tangent, at any size" (seed: u64) {
+  var rng = random.new(seed)
+  for _ in 0..20 {
+    arc = any_sized_arc(edit rng)
+    (tangent, way) = (arc.tangent_at([0.0, rng.float(), 1.0][rng.below(3)]), any_sign(edit rng))
+    step = arc.ellipse.major_radius() * power_of_ten(edit rng, -7, 9) * way
+    viewer = tangent.point + tangent.direction * step
+    (found, tolerance) = (arc.tangents_from(viewer), model.tolerance(arc.ellipse))
+    for line in found {
+      expect model.gap(arc, line.point) <= 2.0 * tolerance
+      expect line.direction.cross(viewer - line.point).abs()
+        <= 2.0 * max(tolerance, 1e-13 * viewer.max_abs_component())
+    }
+
+    // A point that counts as on the outline has just the tangent there. Any other has two, and the
+    // one that it was put on is told from the other by which way it points.
+    if arc.ellipse.distance_to(viewer) > 2.0 * tolerance {
+      expect found.any(line => line.direction.dot(viewer - line.point) * way > 0.0)
+    }
+  }
 }
