@@ -155,3 +155,17 @@ test "a tiny arc touches itself once, or overlaps itself if it's longer than the
     arc.intersect(arc) is :overlaps([_], [])
   }
 }
+
+test "an arc that crosses a grazing arc meets it, though it starts just past the touch" {
+  first = Arc(Ellipse.circle(point(0, 0), 1), 1e-8, 1)
+  second = Arc(Ellipse.circle(point(2.0 - 2.5e-13, 0), 1), 2, 2)
+  [:touching(found)] = meetings_of(first, second) else panic("not one meeting")
+  expect distance(found, point(1, 0)) <= 6e-7
+}
+
+test "each side of a needle meets each side of one that it passes through" {
+  level = Arc(Ellipse(point(0, 0), 1, 9e-14), each(0.5, 0.5 - pi), 2)
+  upright = Arc(Ellipse(point(0, 0), 8e-14, 1), each(-1.0, pi - 1.0), 2)
+  [only] = meetings_of(level, upright) else panic("not one meeting")
+  expect is_at(only.point(), 0, 0)
+}

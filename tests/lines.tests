@@ -182,3 +182,9 @@ test "a point on one of an arc's tangents sees that tangent, at any size" (seed:
     }
   }
 }
+
+test "an arc that crosses a grazing line meets it, though it starts just past the touch" {
+  arc = Arc(Ellipse.circle(point(0, 0), 1), 1e-8, 1)
+  [:touching(found)] = arc.intersect_line(upright(1.0 - 8e-14)) else panic("not one meeting")
+  expect distance(found, point(1, 0)) <= 5e-7
+}
