@@ -3,7 +3,7 @@
 part arc/endpoints, arc/image, arc/intersection, arc/meetings, arc/nearest
 
 import math { pi, tau }
-import ./ellipse { Candidate, Ellipse, Meeting, Nearest }
+import ./ellipse { Candidate, Contact, Ellipse, Meeting, Nearest }
 import ./plane { Bounds, Line, Point, Problem, point }
 import ./transform { Transform }
 

@@ -13,7 +13,8 @@ pub fn Arc.intersect(self, other: Arc) -> ArcIntersection {
 
   tolerance = max(@tolerance(), other.tolerance())
   joints = @joints_with(other, tolerance)
-  found = match @ellipse.intersect_within(other.ellipse, tolerance) {
+  (walker, host) = if @ellipse.walks_round(other.ellipse) { (self, other) } else { (other, self) }
+  found = match walker.ellipse.encounter(host.ellipse, tolerance) {
     :meets(all) => restrict(
       all,
       joints,
@@ -27,7 +28,7 @@ pub fn Arc.intersect(self, other: Arc) -> ArcIntersection {
       lone.map(joint => Meeting.touching(joint))
     }
     // Needles that lie side by side can be within the tolerance, and yet not be found to meet.
-    :apart | :inside | :surrounds => joints.first_items(1).map(joint => Meeting.touching(joint))
+    :apart | :inside => joints.first_items(1).map(joint => Meeting.touching(joint))
   }
 
   if found.is_empty() { :apart } else { :meets(found) }

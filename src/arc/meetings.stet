@@ -39,7 +39,7 @@ pub fn Arc.intersect_line(self, line: Line) -> List<Meeting> {
   tolerance = max(@tolerance(), line.tolerance())
   ends =
     [@start, @end].filter(end => line.direction.cross(end - line.point).abs() <= tolerance / 2.0)
-  all = @ellipse.intersect_line_within(line, tolerance)
+  all = @ellipse.contacts_with_line(line, tolerance)
   restrict(
     all,
     ends,
@@ -53,22 +53,24 @@ pub fn Arc.intersect_line(self, line: Line) -> List<Meeting> {
 // angle, rounding can slide a meeting well past an end, and a joint would then be lost.
 // Callers choose ends by half the tolerance, so that each is sure to have a meeting of its own.
 fn restrict(
-  meetings: [Meeting],
+  contacts: [Contact],
   ends: [Point],
   separation: fn(Point) -> F64,
   is_on_parts: fn(Point) -> Bool,
 ) -> List<Meeting> {
-  claim result.size <= meetings.size
+  claim result.size <= contacts.size
 
-  meetings.filter_map(meeting => {
+  meetings = contacts.map(contact => contact.meeting)
+  contacts.filter_map(contact => {
     joint = ends.first_where(end => {
       nearest =
         meetings.min_by(other => (separation(other.point() - end), plane.norm(other.point() - end)))
-      nearest == meeting
+      nearest == contact.meeting
     })
 
-    if joint is some(end) { return some(moved_to(meeting, end)) }
-    if is_on_parts(meeting.point()) { some(meeting) } else { none }
+    if joint is some(end) { return some(moved_to(contact.meeting, end)) }
+    if is_on_parts(contact.meeting.point()) { return some(contact.meeting) }
+    some(moved_to(contact.meeting, try contact.others.first_where(is_on_parts)))
   })
 }
 

@@ -18,18 +18,28 @@ pub type EllipseIntersection =
 pub fn Ellipse.intersect(self, other: Ellipse) -> EllipseIntersection {
   claim if result is :meets(meetings) { 1 <= meetings.size <= 4 }
 
-  @intersect_within(other, max(@tolerance(), other.tolerance()))
+  tolerance = max(@tolerance(), other.tolerance())
+  (walker, host) = if @walks_round(other) { (self, other) } else { (other, self) }
+  match walker.encounter(host, tolerance) {
+    :meets(contacts) => :meets(contacts.map(contact => contact.meeting))
+    :apart => :apart
+    :inside => if @walks_round(other) { :inside } else { :surrounds }
+    :same => :same
+  }
 }
 
-internal fn Ellipse.intersect_within(self, other: Ellipse, tolerance: F64) -> EllipseIntersection {
-  claim if result is :meets(meetings) { 1 <= meetings.size <= 4 }
+// What the walker finds of the host.
+internal type Encounter = meets(List<Contact>) | apart | inside | same
 
-  // The wider one is the host, since shrinking it magnifies errors less, and it can't be inside the
-  // other. The rest of the key makes the meetings the same whichever ellipse is given first.
-  if @order_key() <= other.order_key() { return Walk(self, other, tolerance).outcome() }
-  outcome = Walk(other, self, tolerance).outcome()
-  if outcome is :inside { :surrounds } else { outcome }
+internal fn Ellipse.encounter(self, host: Ellipse, tolerance: F64) -> Encounter {
+  claim if result is :meets(contacts) { 1 <= contacts.size <= 4 }
+
+  Walk(self, host, tolerance).outcome()
 }
+
+// The wider one is the host, since shrinking it magnifies errors less, and it can't be inside the
+// other. The rest of the key makes the meetings the same whichever ellipse is given first.
+internal fn Ellipse.walks_round(self, other: Ellipse) -> Bool { @order_key() <= other.order_key() }
 
 fn Ellipse.order_key(self) -> (F64, F64, F64, F64, F64, F64) {
   (@minor_radius(), @radius_x, @radius_y, @rotation, @center.x, @center.y)
@@ -71,19 +81,21 @@ fn Walk.new(walker: Ellipse, host: Ellipse, tolerance: F64) -> Walk {
   }
 }
 
-fn Walk.outcome(self) -> EllipseIntersection {
-  claim if result is :meets(meetings) { 1 <= meetings.size <= 4 }
+fn Walk.outcome(self) -> Encounter {
+  claim if result is :meets(contacts) { 1 <= contacts.size <= 4 }
 
   stations = @stations()
   if not stations.any(Station.is_clear) {
     is_mutual = vertex_angles.all(angle => @walker.gap_to(@host.point_at(angle)) <= @tolerance)
+    if is_mutual { return :same }
 
-    // If it isn't, the walker is a speck or a sliver that lies on the host's outline.
-    return if is_mutual { :same } else { :meets([:touching(@walker.point_at(0))]) }
+    // The walker is a speck or a sliver that lies on the host's outline.
+    others = @shared_points(stations + [stations[0].a_lap_later()])
+    return :meets([Contact { meeting: :touching(@walker.point_at(0)), others }])
   }
 
-  meetings = @meetings(stations)
-  if not meetings.is_empty() { return :meets(meetings) }
+  contacts = @contacts(stations)
+  if not contacts.is_empty() { return :meets(contacts) }
   if stations[0].side is :inside { :inside } else { :apart }
 }
 
@@ -154,32 +166,53 @@ fn Walk.station(self, angle: F64) -> Station {
     return Station { angle, side: :on_outline }
   }
 
-  Station { angle, side: if @height(angle).value < 0.0 { :inside } else { :outside } }
+  Station { angle, side: if @is_inside(angle) { :inside } else { :outside } }
 }
 
 // Finds the meeting, if any, between each station that's clear of the host and the next such.
-fn Walk.meetings(self, stations: [Station]) -> List<Meeting> {
+fn Walk.contacts(self, stations: [Station]) -> List<Contact> {
   claim result.size <= stations.count(Station.is_clear)
 
   two_laps = stations + stations.map(Station.a_lap_later)
-  var meetings = List<Meeting>()
+  var contacts = List<Contact>()
   for index, from in stations {
-    invariant meetings.size <= stations[..index].count(Station.is_clear)
+    invariant contacts.size <= stations[..index].count(Station.is_clear)
 
     if not from.is_clear() { continue }
     ahead = two_laps[index + 1..]
     passed = ahead.find_where(Station.is_clear) else panic("`from` comes round again")
+    others = @shared_points(two_laps[index..index + passed + 2])
     if ahead[passed].side != from.side {
-      meetings.push(:crossing(@crossing_between(from, ahead[passed])))
+      crossing = @crossing_between(from, ahead[passed])
+      contacts.push(Contact { meeting: :crossing(crossing), others })
     } else if passed > 0 {
       // Both sides of a walker that's thinner than the tolerance can touch in one place.
       touch = @walker.point_at(touch_angle(ahead[..passed]))
-      is_new = meetings.all(earlier => plane.norm(earlier.point() - touch) > 2.0 * @tolerance)
-      if is_new { meetings.push(:touching(touch)) }
+      same_place = contacts.find_where(
+        earlier => plane.norm(earlier.meeting.point() - touch) <= 2.0 * @tolerance
+      )
+      if same_place is some(earlier) {
+        contacts[earlier].others.append(others)
+      } else {
+        contacts.push(Contact { meeting: :touching(touch), others })
+      }
     }
   }
 
-  meetings
+  contacts
+}
+
+// Those of these stations that are on the outline, and each true crossing next to one.
+fn Walk.shared_points(self, stations: [Station]) -> List<Point> {
+  var points = List<Point>()
+  for index in 1..stations.size {
+    (from, to) = (stations[index - 1], stations[index])
+    if from.is_clear() and to.is_clear() { continue }
+    if @is_inside(from.angle) != @is_inside(to.angle) { points.push(@crossing_between(from, to)) }
+    if not to.is_clear() { points.push(@walker.point_at(to.angle)) }
+  }
+
+  points
 }
 
 // A turning point is where the curves are parallel, so it places a touch better than a flank does.
@@ -189,9 +222,11 @@ fn touch_angle(stretch: [Station]) -> F64 {
 }
 
 fn Walk.crossing_between(self, from: Station, to: Station) -> Point {
-  sign = if from.side is :inside { 1.0 } else { -1.0 }
+  sign = if @is_inside(from.angle) { 1.0 } else { -1.0 }
   @walker.point_at(rising_root(from.angle, to.angle, angle => @height(angle) * sign))
 }
+
+fn Walk.is_inside(self, angle: F64) -> Bool { @height(angle).value < 0.0 }
 
 // How far the walker is outside the unit circle.
 fn Walk.height(self, angle: F64) -> Sample {

@@ -31,27 +31,36 @@ pub fn Meeting.point(self) -> Point {
   }
 }
 
+// A meeting stands for a whole stretch where two curves stay within the tolerance. An arc may have
+// only part of that stretch, so `others` has more of its points, and every true crossing in it.
+internal data Contact { meeting: Meeting, others: List<Point> = [] }
+
 // The meetings are in order along the line.
 pub fn Ellipse.intersect_line(self, line: Line) -> List<Meeting> {
   claim result.size <= 2
 
-  @intersect_line_within(line, max(@tolerance(), line.tolerance()))
+  @contacts_with_line(line, max(@tolerance(), line.tolerance())).map(contact => contact.meeting)
 }
 
-internal fn Ellipse.intersect_line_within(self, line: Line, tolerance: F64) -> List<Meeting> {
+internal fn Ellipse.contacts_with_line(self, line: Line, tolerance: F64) -> List<Contact> {
   claim result.size <= 2
 
   // Across the line, the ellipse reaches `extent` from its center, and the line is at `offset`.
   normal = line.direction.perpendicular()
   farthest = plane.resolve(normal, @axis) * @radii()
   (extent, offset) = (plane.norm(farthest), normal.dot(line.point - @center))
-  if offset.abs().is_near(extent, tolerance) {
-    return [:touching(@center + @stretch(farthest / extent.copysign(offset)))]
+  var crossings = List<Point>()
+  if offset.abs() < extent {
+    (left, right) = chord_ends(farthest / extent, offset / extent)
+    crossings = [@center + @stretch(left), @center + @stretch(right)]
   }
 
-  if offset.abs() > extent { return [] }
-  (left, right) = chord_ends(farthest / extent, offset / extent)
-  [:crossing(@center + @stretch(left)), :crossing(@center + @stretch(right))]
+  if offset.abs().is_near(extent, tolerance) {
+    touch = @center + @stretch(farthest / extent.copysign(offset))
+    return [Contact { meeting: :touching(touch), others: crossings }]
+  }
+
+  crossings.map(crossing => Contact { meeting: :crossing(crossing) })
 }
 
 // The ends of the unit circle's chord that's `offset` from the center along a unit `normal`.
