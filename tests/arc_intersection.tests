@@ -169,3 +169,25 @@ test "each side of a needle meets each side of one that it passes through" {
   [only] = meetings_of(level, upright) else panic("not one meeting")
   expect is_at(only.point(), 0, 0)
 }
+
+fn edge_on(start_angle: F64, sweep: F64) -> Arc {
+  view = Transform.rotate(0.3)
+    .then(Transform.stretch(1, (pi / 2.0).cos()))
+    .then(Transform.translate(0, 5))
+  :arc(seen) = Arc(Ellipse.circle(point(0, 0), 1), start_angle, sweep).transformed(view)
+    else panic("it isn't flat")
+  seen
+}
+
+test "an arc that's seen edge on still overlaps a part of itself" {
+  inner = edge_on(1.2, 0.3)
+  :overlaps([piece], []) = edge_on(0.2, 2.3).intersect(inner) else panic("no single overlap")
+  expect piece.start == inner.start and piece.end == inner.end
+}
+
+test "opposite sides of a needle overlap only where both are" {
+  needle = Ellipse(point(0, 0), 1, 1e-20)
+  lower = Arc(needle, -1, -0.5)
+  :overlaps([piece], []) = Arc(needle, 0.2, 2.3).intersect(lower) else panic("no single overlap")
+  expect piece.start == lower.start and piece.end == lower.end
+}
