@@ -1,6 +1,7 @@
 import conics { Arc, Ellipse, EndpointArc, Meeting, Point, Transform, point }
 import math { pi, tau }
 import random
+import ./model
 import ./samples {
   any_angle, any_arc, any_ellipse, any_radius, between, distance, is_at, any_sized_arc, any_point,
   power_of_ten, out_and_back,
@@ -190,4 +191,35 @@ test "opposite sides of a needle overlap only where both are" {
   lower = Arc(needle, -1, -0.5)
   :overlaps([piece], []) = Arc(needle, 0.2, 2.3).intersect(lower) else panic("no single overlap")
   expect piece.start == lower.start and piece.end == lower.end
+}
+
+test "an overlap is just what two arcs have in common, at any width" (seed: u64) {
+  var rng = random.new(seed)
+  for _ in 0..10 {
+    (low, high) = [(-11.0, 0.0), (-14.0, -11.0), (-20.0, -14.0)][rng.below(3)]
+    width = power_of_ten(edit rng, low, high)
+    ellipse = Ellipse(any_point(edit rng), 1, width, any_angle(edit rng))
+    turned = Ellipse(ellipse.center, width, 1, ellipse.rotation + pi / 2.0)
+    first = Arc(ellipse, any_angle(edit rng), any_angle(edit rng))
+    second = Arc([ellipse, turned][rng.below(2)], any_angle(edit rng), any_angle(edit rng))
+    (pieces, lone): (List<Arc>, List<Point>) = match first.intersect(second) {
+      :overlaps(shared, points) => (shared, points)
+      :meets(meetings) => ([], meetings.map(Meeting.point))
+      :apart => ([], [])
+    }
+
+    tolerance = model.tolerance(ellipse)
+    for step in 0..=16 {
+      fraction = F64(step) / 16.0
+      for place in lone + pieces.map(piece => model.place(piece, fraction)) {
+        expect max(first.distance_to(place), second.distance_to(place)) <= 2.0 * tolerance
+      }
+
+      for place in [model.place(first, fraction), model.place(second, fraction)] {
+        if max(first.distance_to(place), second.distance_to(place)) > tolerance / 10.0 { continue }
+        expect pieces.any(piece => piece.distance_to(place) <= 2.0 * tolerance)
+          or lone.any(other => distance(other, place) <= 2.0 * tolerance)
+      }
+    }
+  }
 }
