@@ -30,4 +30,4 @@
 - An arc's tolerance comes from its whole ellipse, so a short arc with a huge radius is judged coarsely. One that was moved in from far away keeps an allowance for the rounding that it had there.
 - A meeting at an arc's end is given as exactly that end. It's called crossing or touching by what the whole curves do there, and arcs of one ellipse that only share ends are touching.
 - A point that's on the tangent at an arc's end sees that tangent, if it's within half the tolerance of it, or half of 1e-13 of its own largest coordinate. But a point that counts as on the ellipse sees only the tangent there, and none if that's off the arc.
-- `overlaps` gives pieces of the first arc, in its direction.
+- `overlaps` gives pieces of the first arc, in its direction. Arcs on opposite sides of a needle overlap where those sides are within half the tolerance.

@@ -59,35 +59,68 @@ fn Arc.ends_on(self, other: Arc, margin: F64) -> List<Point> {
 fn Arc.pieces_on(self, other: Arc, tolerance: F64) -> List<Arc> {
   pieces: List<Arc> = if other.is_closed() {
     [self]
-  } else if @is_closed() {
-    // A closed arc's own ends mustn't split the answer in two.
-    start_angle = @ellipse.nearest_foot(other.start)
-    Arc { ..self, start_angle, start: other.start, end: other.start }.cut_at([other.end])
   } else {
-    @cut_at([other.start, other.end])
+    @spans_on(other, tolerance).map(span => @piece(span))
   }
 
-  pieces.filter(piece => {
-    middle = piece.point_at(0.5)
-    has_length = plane.norm(piece.end - piece.start) > tolerance
-      or [piece.start, piece.end].all(end => plane.norm(end - middle) > tolerance)
-    has_length and other.includes(middle, tolerance / 2.0)
+  pieces.filter(piece => piece.has_length(tolerance))
+}
+
+// A piece of a needle can be back at its start both halfway along and at its end.
+fn Arc.has_length(self, tolerance: F64) -> Bool {
+  plane.norm(@end - @start) > tolerance or [0.5, 0.25].any(fraction => {
+    [@start, @end].all(end => plane.norm(end - @point_at(fraction)) > tolerance)
   })
 }
 
-// Cuts the arc at each of these points of its ellipse that it passes through.
-fn Arc.cut_at(self, places: [Point]) -> List<Arc> {
-  var cuts = places.map(place => (@sweep_to(@ellipse.nearest_foot(place)), place))
-  cuts.retain(((swept, _)) => swept < @sweep.abs())
-  cuts.sort_by(((swept, _)) => swept)
-  cuts.push((@sweep.abs(), @end))
+// A point of an arc, and how far the arc has swept to get there.
+data Cut { swept: F64, point: Point }
+data Span { from: Cut, to: Cut }
 
-  var pieces = List<Arc>(), done = 0.0, start = @start
-  for (swept, end) in cuts {
-    start_angle = plane.principal_angle(@start_angle + done * @turn())
-    pieces.push(Arc { ..self, start_angle, sweep: (swept - done) * @turn(), start, end })
-    (done, start) = (swept, end)
+fn Arc.piece(self, span: Span) -> Arc {
+  Arc {
+    ..self,
+    start_angle: plane.principal_angle(@start_angle + span.from.swept * @turn()),
+    sweep: (span.to.swept - span.from.swept) * @turn(),
+    start: span.from.point,
+    end: span.to.point,
+  }
+}
+
+// Between one cut and the next, this arc is either all on the other or all off it.
+fn Arc.spans_on(self, other: Arc, tolerance: F64) -> List<Span> {
+  (start, end) = (Cut { swept: 0, point: @start }, Cut { swept: @sweep.abs(), point: @end })
+  cuts = [other.start, other.end].flat_map(place => @cuts_at(place, tolerance))
+  var spans = List<Span>(), from = start
+  for to in cuts.sorted_by(cut => cut.swept) + [end] {
+    if other.includes(@piece(Span { from, to }).point_at(0.5), tolerance / 2.0) {
+      if edit spans.last() is some(last) and last.to == from {
+        last.to = to
+      } else {
+        spans.push(Span { from, to })
+      }
+    }
+
+    from = to
   }
 
-  pieces
+  // A closed arc's own ends mustn't split the answer in two.
+  if @is_closed()
+      and spans.size > 1
+      and spans[0].from == start
+      and spans[spans.size - 1].to == end {
+    rest = spans.remove(0).to
+    spans[spans.size - 1].to = Cut { ..rest, swept: rest.swept + tau }
+  }
+
+  spans
+}
+
+// Where the arc passes through a point of its ellipse. A needle does that once on each side.
+fn Arc.cuts_at(self, place: Point, tolerance: F64) -> List<Cut> {
+  margin = @ellipse.gap_to(place) + tolerance
+  passes =
+    @ellipse.feet(place).filter(angle => plane.norm(@ellipse.point_at(angle) - place) <= margin)
+  cuts = passes.map(angle => Cut { swept: @sweep_to(angle), point: place })
+  cuts.filter(cut => cut.swept < @sweep.abs())
 }
