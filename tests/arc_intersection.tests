@@ -227,3 +227,9 @@ test "an overlap is just what two arcs have in common, at any width" (seed: u64)
     }
   }
 }
+
+test "an arc that's seen edge on crosses a circle once" {
+  round = Arc(Ellipse.circle(point(5, 5), 5), 0, tau)
+  [:crossing(found)] = meetings_of(edge_on(0.2, 2.3), round) else panic("not one crossing")
+  expect is_at(found, 0, 5)
+}

@@ -188,3 +188,9 @@ test "an arc that crosses a grazing line meets it, though it starts just past th
   [:touching(found)] = arc.intersect_line(upright(1.0 - 8e-14)) else panic("not one meeting")
   expect distance(found, point(1, 0)) <= 5e-7
 }
+
+test "one side of a needle crosses a line once" {
+  upper = Arc(Ellipse(point(0, 0), 1, 1e-20), 0, pi)
+  [:crossing(found)] = upper.intersect_line(upright(0.5)) else panic("not one crossing")
+  expect is_at(found, 0.5, 0)
+}
