@@ -1,10 +1,10 @@
 // Curves that are built to pass through one point, at any slant and however near their ends.
 
 import conics { Arc, Ellipse, Line, Meeting, Point, point }
-import math { pi }
+import math { pi, tau }
 import random { Rng }
 import ./model
-import ./samples { any_angle, any_point, any_radius, any_sign, between, power_of_ten }
+import ./samples { any_angle, any_point, any_radius, any_sign, between, distance, power_of_ten }
 
 // Many are about as wide as the tolerance, where their two sides are hardest to tell apart.
 fn any_width(edit rng: Rng) -> Ellipse {
@@ -78,4 +78,31 @@ test "arcs that pass through one point meet, and only where both are" (seed: u64
       expect max(first.distance_to(found), second.distance_to(found)) <= 2.0 * tolerance
     }
   }
+}
+
+// Both cutters pass squarely through the ellipse at `angle` and at minus that, and nowhere else.
+test "an arc crosses as often as it passes through, at any width" (seed: u64) {
+  var rng = random.new(seed)
+  for _ in 0..50 {
+    (ellipse, angle) = (any_width(edit rng), between(edit rng, 0.3, pi - 0.3))
+    (upper, lower) = (ellipse.point_at(angle), ellipse.point_at(-angle))
+    center = (upper + lower) / 2.0 + ellipse.axis * (3.0 * ellipse.radius_x)
+    round = Arc(Ellipse.circle(center, distance(center, upper)), ellipse.rotation, tau)
+    line = Line(upper, ellipse.axis.perpendicular())
+
+    // It starts or ends at one of those places half the time.
+    ends = [0, 1].map(_ => [angle, -angle, any_angle(edit rng), any_angle(edit rng)][rng.below(4)])
+    if ends[0] == ends[1] { continue }
+    turn = any_sign(edit rng)
+    swept = [angle, -angle, ends[1]].map(to => ((to - ends[0]) * turn).floor_mod(tau))
+    arc = Arc(ellipse, ends[0], swept[2] * turn)
+    passes = swept[..2].count(needed => needed <= swept[2])
+    for meetings in [arc.intersect_line(line), meetings_of(arc, round), meetings_of(round, arc)] {
+      expect meetings.size == passes and meetings.all(meeting => meeting is :crossing(_))
+    }
+  }
+}
+
+fn meetings_of(first: Arc, second: Arc) -> List<Meeting> {
+  if first.intersect(second) is :meets(meetings) { meetings } else { [] }
 }
