@@ -26,7 +26,7 @@
 - The gap between two ellipses is measured at a few places, so one that's a little over the tolerance elsewhere may still count as none, and needles that lie side by side within it may be `apart`. Arcs that share an end never are.
 - A line has its own tolerance, 1e-13 of the largest coordinate of its `point`. Where two curves meet, the larger tolerance applies.
 - Meetings with a line are in order along the line.
-- An ellipse that's thinner than the tolerance still has two sides, so where it passes through a wider one's outline, there are two crossings in one place.
+- An ellipse that's thinner than the tolerance still has two sides, so where it passes through a wider one's outline, there are two crossings in one place. An arc has only those of the sides that it runs along.
 - An arc's tolerance comes from its whole ellipse, so a short arc with a huge radius is judged coarsely. One that was moved in from far away keeps an allowance for the rounding that it had there.
 - A meeting at an arc's end is given as exactly that end. It's called crossing or touching by what the whole curves do there, and arcs of one ellipse that only share ends are touching.
 - A point that's on the tangent at an arc's end sees that tangent, if it's within half the tolerance of it, or half of 1e-13 of its own largest coordinate. But a point that counts as on the ellipse sees only the tangent there, and none if that's off the arc.

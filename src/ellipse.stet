@@ -103,13 +103,6 @@ fn Ellipse.stretch(self, step: Point) -> Point {
 // Undoes `stretch`.
 fn Ellipse.shrink(self, step: Point) -> Point { plane.resolve(step, @axis) / @radii() }
 
-// How long a step between two points of the outline is on the unit circle, where the two sides of a
-// thin ellipse are far apart. Whatever the points' tolerance could explain is left out.
-internal fn Ellipse.separation(self, step: Point, tolerance: F64) -> F64 {
-  certain = plane.resolve(step, @axis).map(length => max(length.abs() - 2.0 * tolerance, 0.0))
-  plane.norm(certain / @radii())
-}
-
 // A position in the ellipse's own axes.
 fn Ellipse.local(self, position: Point) -> Point { plane.resolve(position - @center, @axis) }
 

@@ -53,6 +53,8 @@ test "a line through a point of an arc meets it, and only where both are" (seed:
       (any_arc_through(edit rng, ellipse, angle), any_line_across(edit rng, ellipse, angle))
     (meetings, tolerance) = (arc.intersect_line(line), model.tolerance(ellipse))
     expect not meetings.is_empty()
+    expect line.direction.dot(meetings[meetings.size - 1].point() - meetings[0].point())
+      >= -tolerance
     for found in meetings.map(Meeting.point) {
       expect arc.distance_to(found) <= 2.0 * tolerance
       expect line.direction.cross(found - line.point).abs() <= 2.0 * tolerance

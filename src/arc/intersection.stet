@@ -15,12 +15,8 @@ pub fn Arc.intersect(self, other: Arc) -> ArcIntersection {
   joints = @joints_with(other, tolerance)
   (walker, host) = if @ellipse.walks_round(other.ellipse) { (self, other) } else { (other, self) }
   found = match walker.ellipse.encounter(host.ellipse, tolerance) {
-    :meets(all) => restrict(
-      all,
-      joints,
-      step => @ellipse.separation(step, tolerance) + other.ellipse.separation(step, tolerance),
-      position => @includes(position, tolerance) and other.includes(position, tolerance),
-    )
+    :meets(all) =>
+      walker.restrict(all, joints, tolerance, position => host.includes(position, tolerance))
     :same => {
       pieces = @pieces_on(other, tolerance)
       lone = joints.filter(joint => not pieces.any(piece => piece.includes(joint, tolerance)))

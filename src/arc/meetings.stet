@@ -39,38 +39,59 @@ pub fn Arc.intersect_line(self, line: Line) -> List<Meeting> {
   tolerance = max(@tolerance(), line.tolerance())
   ends =
     [@start, @end].filter(end => line.direction.cross(end - line.point).abs() <= tolerance / 2.0)
-  all = @ellipse.contacts_with_line(line, tolerance)
-  restrict(
-    all,
-    ends,
-    step => @ellipse.separation(step, tolerance),
-    position => @includes(position, tolerance),
-  )
+  kept = @restrict(@ellipse.contacts_with_line(line, tolerance), ends, tolerance, _ => true)
+
+  // A crossing that's moved to an end of a needle can pass the other side's.
+  kept.sorted_by(meeting => line.direction.dot(meeting.point() - @start))
 }
 
-// Keeps those meetings of two whole curves that are on the parts in question. `ends` has the parts'
-// ends that are on both, and each stands in for the meeting that's nearest to it. At a shallow
-// angle, rounding can slide a meeting well past an end, and a joint would then be lost.
+// Keeps those of the ellipse's meetings that are on this arc and on the other part. `ends` has the
+// parts' ends that are on both, and each stands in for the meeting of its stretch. At a
+// shallow angle, rounding can slide a meeting well past an end, and a joint would then be lost.
 // Callers choose ends by half the tolerance, so that each is sure to have a meeting of its own.
-fn restrict(
+fn Arc.restrict(
+  self,
   contacts: [Contact],
   ends: [Point],
-  separation: fn(Point) -> F64,
-  is_on_parts: fn(Point) -> Bool,
+  tolerance: F64,
+  is_on_other: fn(Point) -> Bool,
 ) -> List<Meeting> {
   claim result.size <= contacts.size
 
-  meetings = contacts.map(contact => contact.meeting)
   contacts.filter_map(contact => {
     joint = ends.first_where(end => {
-      nearest =
-        meetings.min_by(other => (separation(other.point() - end), plane.norm(other.point() - end)))
-      nearest == contact.meeting
+      angle = @nearest_angle(end)
+      contacts.min_by(other => (angle - other.after).floor_mod(tau)) == contact
     })
 
     if joint is some(end) { return some(moved_to(contact.meeting, end)) }
-    if is_on_parts(contact.meeting.point()) { return some(contact.meeting) }
-    some(moved_to(contact.meeting, try contact.others.first_where(is_on_parts)))
+    choices = [(contact.meeting, contact.angle)]
+      + contact.others.map(angle => (moved_to(contact.meeting, @ellipse.point_at(angle)), angle))
+    (kept, _) = try choices.first_where(
+      ((meeting, angle)) => @has(meeting, angle, tolerance) and is_on_other(meeting.point())
+    )
+    some(kept)
+  })
+}
+
+// The angle of the arc's own nearest point, which on a needle is on the side that the arc is.
+fn Arc.nearest_angle(self, target: Point) -> F64 {
+  if target == @start { return @start_angle }
+  if target == @end { return @angle_at(1) }
+  angles = @ellipse.feet(target).filter(angle => @covers(angle)) + [@start_angle, @angle_at(1)]
+  angles.min_by(angle => plane.norm(@ellipse.point_at(angle) - target))
+    else panic("the ends are candidates")
+}
+
+// The two sides of a needle touch as one, but each has its own crossing. So a crossing has to be on
+// the arc, or within the tolerance of an end by way of the outline.
+fn Arc.has(self, meeting: Meeting, angle: F64, tolerance: F64) -> Bool {
+  if meeting is :touching(position) { return @includes(position, tolerance) }
+  @covers(angle) or [0.0, 1.0].any(fraction => {
+    halfway = angle + plane.principal_angle(@angle_at(fraction) - angle) / 2.0
+    [meeting.point(), @ellipse.point_at(halfway)].all(
+      place => plane.norm(place - @point_at(fraction)) <= tolerance
+    )
   })
 }
 

@@ -28,7 +28,7 @@ pub fn Ellipse.intersect(self, other: Ellipse) -> EllipseIntersection {
   }
 }
 
-// What the walker finds of the host.
+// What the walker finds of the host. The angles are the walker's.
 internal type Encounter = meets(List<Contact>) | apart | inside | same
 
 internal fn Ellipse.encounter(self, host: Ellipse, tolerance: F64) -> Encounter {
@@ -90,8 +90,8 @@ fn Walk.outcome(self) -> Encounter {
     if is_mutual { return :same }
 
     // The walker is a speck or a sliver that lies on the host's outline.
-    others = @shared_points(stations + [stations[0].a_lap_later()])
-    return :meets([Contact { meeting: :touching(@walker.point_at(0)), others }])
+    others = @shared_angles(stations + [stations[0].a_lap_later()])
+    return :meets([Contact { meeting: :touching(@walker.point_at(0)), angle: 0, others }])
   }
 
   contacts = @contacts(stations)
@@ -181,20 +181,26 @@ fn Walk.contacts(self, stations: [Station]) -> List<Contact> {
     if not from.is_clear() { continue }
     ahead = two_laps[index + 1..]
     passed = ahead.find_where(Station.is_clear) else panic("`from` comes round again")
-    others = @shared_points(two_laps[index..index + passed + 2])
+    others = @shared_angles(two_laps[index..index + passed + 2])
     if ahead[passed].side != from.side {
-      crossing = @crossing_between(from, ahead[passed])
-      contacts.push(Contact { meeting: :crossing(crossing), others })
+      angle = @crossing_between(from, ahead[passed])
+      contacts.push(Contact {
+        meeting: :crossing(@walker.point_at(angle)),
+        angle,
+        others,
+        after: from.angle,
+      })
     } else if passed > 0 {
       // Both sides of a walker that's thinner than the tolerance can touch in one place.
-      touch = @walker.point_at(touch_angle(ahead[..passed]))
+      angle = touch_angle(ahead[..passed])
+      touch = @walker.point_at(angle)
       same_place = contacts.find_where(
         earlier => plane.norm(earlier.meeting.point() - touch) <= 2.0 * @tolerance
       )
       if same_place is some(earlier) {
         contacts[earlier].others.append(others)
       } else {
-        contacts.push(Contact { meeting: :touching(touch), others })
+        contacts.push(Contact { meeting: :touching(touch), angle, others, after: from.angle })
       }
     }
   }
@@ -203,16 +209,16 @@ fn Walk.contacts(self, stations: [Station]) -> List<Contact> {
 }
 
 // Those of these stations that are on the outline, and each true crossing next to one.
-fn Walk.shared_points(self, stations: [Station]) -> List<Point> {
-  var points = List<Point>()
+fn Walk.shared_angles(self, stations: [Station]) -> List<F64> {
+  var angles = List<F64>()
   for index in 1..stations.size {
     (from, to) = (stations[index - 1], stations[index])
     if from.is_clear() and to.is_clear() { continue }
-    if @is_inside(from.angle) != @is_inside(to.angle) { points.push(@crossing_between(from, to)) }
-    if not to.is_clear() { points.push(@walker.point_at(to.angle)) }
+    if @is_inside(from.angle) != @is_inside(to.angle) { angles.push(@crossing_between(from, to)) }
+    if not to.is_clear() { angles.push(to.angle) }
   }
 
-  points
+  angles
 }
 
 // A turning point is where the curves are parallel, so it places a touch better than a flank does.
@@ -221,9 +227,9 @@ fn touch_angle(stretch: [Station]) -> F64 {
   if turns.is_empty() { stretch[0].angle } else { turns[turns.size / 2].angle }
 }
 
-fn Walk.crossing_between(self, from: Station, to: Station) -> Point {
+fn Walk.crossing_between(self, from: Station, to: Station) -> F64 {
   sign = if @is_inside(from.angle) { 1.0 } else { -1.0 }
-  @walker.point_at(rising_root(from.angle, to.angle, angle => @height(angle) * sign))
+  rising_root(from.angle, to.angle, angle => @height(angle) * sign)
 }
 
 fn Walk.is_inside(self, angle: F64) -> Bool { @height(angle).value < 0.0 }

@@ -31,9 +31,14 @@ pub fn Meeting.point(self) -> Point {
   }
 }
 
-// A meeting stands for a whole stretch where two curves stay within the tolerance. An arc may have
-// only part of that stretch, so `others` has more of its points, and every true crossing in it.
-internal data Contact { meeting: Meeting, others: List<Point> = [] }
+// A meeting stands for a whole stretch where two curves stay within the tolerance, and an arc may
+// have only part of that. These are angles on an ellipse, which tell a needle's two sides apart.
+internal data Contact {
+  meeting: Meeting,
+  angle: F64,
+  others: List<F64> = [],  // More of the stretch, and every true crossing in it.
+  after: F64 = 0.0,        // The stretch is the first one on from here.
+}
 
 // The meetings are in order along the line.
 pub fn Ellipse.intersect_line(self, line: Line) -> List<Meeting> {
@@ -49,18 +54,25 @@ internal fn Ellipse.contacts_with_line(self, line: Line, tolerance: F64) -> List
   normal = line.direction.perpendicular()
   farthest = plane.resolve(normal, @axis) * @radii()
   (extent, offset) = (plane.norm(farthest), normal.dot(line.point - @center))
-  var crossings = List<Point>()
-  if offset.abs() < extent {
-    (left, right) = chord_ends(farthest / extent, offset / extent)
-    crossings = [@center + @stretch(left), @center + @stretch(right)]
-  }
-
   if offset.abs().is_near(extent, tolerance) {
-    touch = @center + @stretch(farthest / extent.copysign(offset))
-    return [Contact { meeting: :touching(touch), others: crossings }]
+    touch = farthest / extent.copysign(offset)
+    (angle, spread) = (plane.angle_of(touch), min(offset.abs() / extent, 1.0).acos())
+    others: List<F64> = [angle + spread, angle - spread]
+    return [Contact { meeting: :touching(@center + @stretch(touch)), angle, others }]
   }
 
-  crossings.map(crossing => Contact { meeting: :crossing(crossing) })
+  if offset.abs() > extent { return [] }
+  (left, right) = chord_ends(farthest / extent, offset / extent)
+  [@crossing_at(left, farthest), @crossing_at(right, -farthest)]
+}
+
+// Both are directions on the unit circle.
+fn Ellipse.crossing_at(self, on_circle: Point, after: Point) -> Contact {
+  Contact {
+    meeting: :crossing(@center + @stretch(on_circle)),
+    angle: plane.angle_of(on_circle),
+    after: plane.angle_of(after),
+  }
 }
 
 // The ends of the unit circle's chord that's `offset` from the center along a unit `normal`.
