@@ -195,3 +195,16 @@ test "every pattern of contact is found, up to fourfold, at any size and slant" 
     }
   }
 }
+
+test "a needle that passes through another's tip meets it" {
+  longer = Ellipse(point(0, 0), 2, 5.849348788367817e-13, 0.9577145768270796)
+  shorter = Ellipse(
+    point(-0.5963349698872685, -0.8477297600164849),
+    1,
+    3.937561178752495e-13,
+    4.099259342425523,
+  )
+
+  [only] = meetings_of(longer, shorter) else panic("not one meeting")
+  expect distance(only.point(), longer.point_at(pi)) <= 1e-8
+}
