@@ -108,3 +108,24 @@ test "an arc crosses as often as it passes through, at any width" (seed: u64) {
 fn meetings_of(first: Arc, second: Arc) -> List<Meeting> {
   if first.intersect(second) is :meets(meetings) { meetings } else { [] }
 }
+
+test "ellipses that come within half the tolerance of each other meet, even at a tip" (seed: u64) {
+  var rng = random.new(seed)
+  for _ in 0..50 {
+    angles =
+      [0, 1].map(_ => any_angle(edit rng) + power_of_ten(edit rng, -9, -3) * any_sign(edit rng))
+    first = any_width(edit rng)
+    line = any_line_across(edit rng, first, angles[0])
+    step = any_point(edit rng) * (0.1 * model.tolerance(first))
+    second = laid_along(any_width(edit rng), angles[1], Line(line.point + step, line.direction))
+    :meets(meetings) = first.intersect(second) else {
+      expect first.intersect(second) == :same
+      continue
+    }
+
+    tolerance = max(model.tolerance(first), model.tolerance(second))
+    for found in meetings.map(Meeting.point) {
+      expect max(first.distance_to(found), second.distance_to(found)) <= 2.0 * tolerance
+    }
+  }
+}
