@@ -23,7 +23,7 @@
 - `to_endpoints` gives `halves` for an arc that's within about 1e-7 radians of a whole turn. That angle grows with the square root of the largest coordinate over the minor radius. An arc whose ends are equal is a `point` only if it has no length.
 - A transform whose two axes are parallel to within eight roundings is flat, and gives a segment or a point.
 - A stretch where two curves stay within the tolerance is one meeting. Where they part slowly, its point is on both but may be anywhere along that stretch. For arcs, the stretch is that of their whole ellipses, so it may join two ends across an opening.
-- The gap between two ellipses is measured at a few places, so one that's a little over the tolerance elsewhere may still count as none, and needles that lie side by side within it may be `apart`. Arcs that share an end never are.
+- The gap between two ellipses is measured at a few places, so one that's a little over the tolerance elsewhere may still count as none, and one that's a little under it may be `apart`. Thin ellipses that nearly coincide can part by several tolerances within one meeting. Arcs that share an end are never `apart`.
 - A line has its own tolerance, 1e-13 of the largest coordinate of its `point`. Where two curves meet, the larger tolerance applies.
 - Meetings with a line are in order along the line.
 - An ellipse that's thinner than the tolerance still has two sides, so where it passes through a wider one's outline, there are two crossings in one place. An arc has only those of the sides that it runs along.

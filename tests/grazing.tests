@@ -118,11 +118,9 @@ test "ellipses that come within half the tolerance of each other meet, even at a
     line = any_line_across(edit rng, first, angles[0])
     step = any_point(edit rng) * (0.1 * model.tolerance(first))
     second = laid_along(any_width(edit rng), angles[1], Line(line.point + step, line.direction))
-    :meets(meetings) = first.intersect(second) else {
-      expect first.intersect(second) == :same
-      continue
-    }
-
+    outcome = first.intersect(second)
+    expect outcome is :meets(_) | :same
+    :meets(meetings) = outcome else continue
     tolerance = max(model.tolerance(first), model.tolerance(second))
     for found in meetings.map(Meeting.point) {
       expect max(first.distance_to(found), second.distance_to(found)) <= 2.0 * tolerance

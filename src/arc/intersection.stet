@@ -23,7 +23,7 @@ pub fn Arc.intersect(self, other: Arc) -> ArcIntersection {
       if not pieces.is_empty() { return :overlaps(pieces, lone) }
       lone.map(joint => Meeting.touching(joint))
     }
-    // Needles that lie side by side can be within the tolerance, and yet not be found to meet.
+    // The gap is only measured at a few places, and a joint is a meeting whatever those show.
     :apart | :inside => joints.first_items(1).map(joint => Meeting.touching(joint))
   }
 

@@ -109,6 +109,7 @@ fn Walk.stations(self) -> List<Station> {
 
   // A flank that's on the outline can leave a tip between two stretches that are.
   if @add_flanks(edit stations) { @add_tips(edit stations, 4) }
+  if stations.all(Station.is_clear) { @add_host_tips(edit stations) }
   stations
 }
 
@@ -141,13 +142,32 @@ fn Walk.add_flanks(self, edit stations: List<Station>) -> Bool {
   for vertex in [first, first + pi] {
     // The true gap is at least this, which is quicker to find.
     if @height(vertex).value.abs() * @host.minor_radius() > 2.0 * @tolerance { continue }
-    flank = Station { ..@station(stations[0].next_pass(vertex)), is_flank: true }
-    if flank.is_clear() { continue }
-    stations.insert(stations.partition_point(station => station.angle <= flank.angle), flank)
-    has_added = true
+    if @add_flank(edit stations, vertex) { has_added = true }
   }
 
   has_added
+}
+
+// And a walker can pass through the host's tip while its turning point is clear, out beyond that.
+fn Walk.add_host_tips(self, edit stations: List<Station>) {
+  claim stations.count(Station.is_clear) == (old stations).count(Station.is_clear)
+
+  first = if @host.radius_x < @host.radius_y { 0.5 * pi } else { 0.0 }
+  for vertex in [first, first + pi] {
+    tip = @host.point_at(vertex)
+    if @walker.least_gap_to(tip) > 2.0 * @tolerance { continue }
+    if @add_flank(edit stations, @walker.nearest_foot(tip)) { return }
+  }
+}
+
+// Adds a station only if it's on the outline, and returns whether it was.
+fn Walk.add_flank(self, edit stations: List<Station>, angle: F64) -> Bool {
+  claim stations.count(Station.is_clear) == (old stations).count(Station.is_clear)
+
+  flank = Station { ..@station(stations[0].next_pass(angle)), is_flank: true }
+  if flank.is_clear() { return false }
+  stations.insert(stations.partition_point(station => station.angle <= flank.angle), flank)
+  true
 }
 
 fn Walk.turning_angles(self) -> List<F64> {
