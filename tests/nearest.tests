@@ -126,3 +126,9 @@ test "an arc's tied points are in order along it" {
   expect Arc(oval(), -2.0 * turn, 4.0 * turn).nearest(point(0, 0))
     == :tied([point(0, -3.0 * turn), point(0, 3.0 * turn)])
 }
+
+test "the two sides of a needle are one nearest point" {
+  y = each(1.0, -1.0)
+  :single(found) = Ellipse(point(0, 0), 1, 1e-20).nearest(point(0.5, y)) else panic("not just one")
+  expect is_at(found, 0.5, 0)
+}
