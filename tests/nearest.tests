@@ -132,3 +132,16 @@ test "the two sides of a needle are one nearest point" {
   :single(found) = Ellipse(point(0, 0), 1, 1e-20).nearest(point(0.5, y)) else panic("not just one")
   expect is_at(found, 0.5, 0)
 }
+
+test "tied points are separate places, at any size" (seed: u64) {
+  var rng = random.new(seed)
+  for _ in 0..20 {
+    arc = any_sized_arc(edit rng)
+    target = any_point_around(edit rng, arc)
+    for points in [points_of(arc.nearest(target)), points_of(arc.ellipse.nearest(target))] {
+      for index, one in points {
+        expect points[..index].all(other => distance(one, other) > model.tolerance(arc.ellipse))
+      }
+    }
+  }
+}
