@@ -58,7 +58,11 @@ internal fn Ellipse.choose_nearest(self, target: Point, candidates: [Candidate])
   var winners = List<Point>()
   for run in ranked.split_where(((_, excess)) => excess > least + @tolerance()) {
     (winner, _) = run.min_by(((candidate, excess)) => (candidate.is_end, excess)) else continue
-    winners.push(winner.point)
+
+    // The two sides of a needle can be one place, and so can the two ends of an arc.
+    if winners.all(earlier => plane.norm(earlier - winner.point) > @tolerance()) {
+      winners.push(winner.point)
+    }
   }
 
   if winners is [only] { :single(only) } else { :tied(winners) }
