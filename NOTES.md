@@ -5,6 +5,8 @@
 - **Is a circle its own kind?** Here it's an ellipse whose radii are equal.
 - **Which endpoint form is meant?** Here it's SVG's, with angles in radians.
 - **Should `to_endpoints` split an arc that's near half a turn?** Its rounded ends place it poorly, so it can come back beyond the tolerance of rule 3. README.md says how far. Two halves would place it better, but every semicircle would then be two arcs in a path. Here it stays `single`.
+- **Should `fit` give a segment when a radius is so large that the arc is straight?** Here it stays an arc, and is only as precise as its radius allows.
+- REVIEWS.md has five smaller questions about rounding, each with an example.
 
 ## Rules that must always hold
 1. An equation with integer coefficients is never given the wrong kind, however large they are.
@@ -22,12 +24,12 @@
 - A chord is taken as a diameter if half its length is within eight roundings of half that diameter's. A rounding is 2⁻⁵² of the ends' largest coordinate. The radii are then left alone, and nothing is reported.
 - `to_endpoints` gives `halves` for an arc that's within about 1e-7 radians of a whole turn. That angle grows with the square root of the largest coordinate over the minor radius. An arc whose ends are equal is a `point` only if it has no length.
 - A transform whose two axes are parallel to within eight roundings is flat, and gives a segment or a point.
-- A stretch where two curves stay within the tolerance is one meeting. Where they part slowly, its point is on both but may be anywhere along that stretch. For arcs, the stretch is that of their whole ellipses, so it may join two ends across an opening.
-- The gap between two ellipses is measured at a few places, so one that's a little over the tolerance elsewhere may still count as none, and one that's a little under it may be `apart`. Thin ellipses that nearly coincide can part by several tolerances within one meeting. Arcs that share an end are never `apart`.
+- A stretch where two curves stay within the tolerance is one meeting. Where they part slowly, its point is on both but may be anywhere along that stretch. It's followed along the thinner ellipse, so it joins both sides if that one's tip is within the tolerance, however far the other's tip reaches. For arcs, the stretch is that of their whole ellipses, so it may join two ends across an opening.
+- The gap between two ellipses is measured at a few places, so one that's a little over the tolerance elsewhere may still count as none, and one that's a little under it may be `apart`. Arcs that share an end are never `apart`.
 - A line has its own tolerance, 1e-13 of the largest coordinate of its `point`. Where two curves meet, the larger tolerance applies.
 - Meetings with a line are in order along the line.
 - An ellipse that's thinner than the tolerance still has two sides, so where it passes through a wider one's outline, there are two crossings in one place. An arc has only those of the sides that it runs along.
-- An arc's tolerance comes from its whole ellipse, so a short arc with a huge radius is judged coarsely. One that was moved in from far away keeps an allowance for the rounding that it had there.
+- An arc's tolerance comes from its whole ellipse, so a short arc with a huge radius is judged coarsely. One that was moved in from far away allows for as much of its rounding there as shows at its ends, which may be none.
 - A meeting at an arc's end is given as exactly that end. It's called crossing or touching by what the whole curves do there, and arcs of one ellipse that only share ends are touching.
 - A point that's on the tangent at an arc's end sees that tangent, if it's within half the tolerance of it, or half of 1e-13 of its own largest coordinate. But a point that counts as on the ellipse sees only the tangent there, and none if that's off the arc.
 - `overlaps` gives pieces of the first arc, in its direction. Arcs on opposite sides of a needle overlap where those sides are within half the tolerance.

@@ -57,10 +57,13 @@ Angles are in radians, and grow from the x axis toward the y axis. The point at 
 
 **Ellipses and arcs are floats.** Two places count as one if they're within `ellipse.tolerance()`, which is 1e-13 of the largest coordinate that the ellipse could reach. So a tangent that the package gave you touches once, and an ellipse is the `same` after a trip through its equation.
 
-**The endpoint form can lose more than that.** An arc that goes through `to_endpoints` and `fit` keeps its ends exactly, but its center has to be found again from them.
+**An arc is only as precise as its whole ellipse.** Between its exact ends, its points can be off by about 2e-16 of its radius. So treat a nearly straight arc as a segment: one that's 100 long is off by 2 at a radius of 1e16. Bounds are rounded too, and `contains` allows nothing for that.
+
+**The endpoint form can lose more.** An arc that goes through `to_endpoints` and `fit` keeps its ends exactly, but its center has to be found again from them.
 - Near half a turn or a whole one, the curve can move by about 1e-7 of its major radius, times the square root of its largest coordinate over its minor radius. It then `meets` the original instead of overlapping it.
 - A very short arc stays in place, but may be on a different ellipse, and then `meets` the original once.
 - A thin, tilted arc moves more at any sweep, and may come back `enlarged`. If it's thinner than one rounding of its coordinates, the factor can be huge.
+- A closed arc that's that thin can have `halves` whose ends are equal, and those fit as points.
 
 **Bad numbers fail with a `Problem`.** That covers NaN, infinities, coordinates beyond 1e150 and radii below 1e-150, past which squares soon leave a float's range. These are a caller's mistakes, and panic: giving `through` other than five points, and giving `point_at` or `tangent_at` a fraction outside 0 to 1 or an angle that isn't finite.
 
@@ -80,6 +83,7 @@ The proofs are about calls that return.
 ## What's only tested
 Every other position and size: an equation's shape, an ellipse's equation, transforms, bounds, tangents, nearest points, intersections, their order along a line, and overlaps.
 - Ordinary curves are compared with dense samples and with round trips. Pairs of ellipses are built to meet at known points, in each pattern of contact.
+- Lines and arcs are built to pass through one point, at any slant and width and however near an end, and have to meet. Overlaps and counts of crossings are checked down to needles 1e-20 wide.
 - An arc's bounds, nearest point and image, and an ellipse's tangents, are compared with a plain model, tests/model.tests. They have to agree to between 8 and 20 roundings of the largest coordinate, or to the tolerance where that applies. The sizes run from 1e-100 to 1e100, and include needles, specks far from the origin, very short arcs, and those just off half a turn or a whole one.
 - The same arcs go through their endpoint form. Each is compared with its original at nine points, and a `single` is intersected with it.
 - The tolerances of ellipses and lines, and the "eight roundings" of NOTES.md, are tried from just inside and just outside.

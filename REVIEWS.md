@@ -10,6 +10,8 @@
 Nothing panicked, and nothing was wrong in equations, shapes or the distance to a curve.
 
 ### Bugs, worst first
+All six were then fixed, in the commits that follow the review.
+
 1. **An arc loses the tangents at its ends.** Fit (0, 0) to (1, 0.4) with both radii 1000, and ask for `tangents_from` the corner where its two end tangents cross, (0.5001077033117597, 0.19973074172060085). Both pass through that point, but it gave none. A quarter of such arcs did.
 2. **A shallow crossing near an arc's end is missed.** The unit circle's `Arc(circle, 1e-8, 1)` crosses the line x = 1 - 8e-14 at y = 4e-7, but gave no meeting. It also crosses `Arc(Ellipse.circle(point(2 - 2.5e-13, 0), 1), 2, 2)`, but gave `apart`. So did `Arc(Ellipse(origin, 1, 9e-14), 0.5, 2)` and `Arc(Ellipse(origin, 8e-14, 1), pi - 1, 2)`, which cross at a right angle. NOTES.md's rule 4 says that no crossing is missed.
 3. **Arcs of a needle overlap in the wrong place, or not at all.** A circle that's seen edge on is a needle: turn the unit circle by 0.3, stretch y by cos(pi / 2), and move it up 5. Its arc from 0.2 to 2.5 holds its arc from 1.2 to 1.5, but they only touched at two points. On `Ellipse(origin, 1, 1e-20)`, the arcs from 0.2 to 2.5 and from -1 to -1.5 share x = 0.07 to 0.54, but the overlap ran from -0.80 to 0.98.
@@ -24,4 +26,5 @@ Each of these follows from a choice that the spec leaves open, and gives no warn
 - **The endpoint form moves an arc near half a turn,** as README.md says. NOTES.md has the question.
 - **Rounding from far away isn't always allowed for.** Two half circles of radius 1, about (0.1, 0) and (1.3, 1.6), touch. After a move out to 1e9 and back, they cross twice, 4e-4 apart. An arc only allows for rounding that shows at its ends, and an ellipse allows for none. Carrying a tolerance through each transform would mend it, but would make all transformed curves coarser.
 - **`Bounds.contains` allows for no rounding.** Where a line touches an ellipse along the top of its bounds, the point was a rounding outside them one time in five. Padding the bounds would cost round ellipses their exact sides.
-- **Thin ellipses that nearly coincide can give too few meetings.** With a width of 1e-8 of their length or less, about one such pair in 1,000 had two stretches counted as one, though the outlines part by several tolerances between them. NOTES.md names this gap.
+- **A point very near the ellipse doesn't see an end's tangent.** If it's within the tolerance of the outline but beyond the arc's end, it gets no tangent, even if it's on that end's. On a unit circle that's up to 4e-7 from the end, and beside a thin ellipse much farther. Giving it one would give a tangent to points of the ellipse that aren't on the arc.
+- **Thin ellipses that nearly coincide can meet only once.** `Ellipse(origin, 8.47136e-12, 1.138854)` and one that's 1e-6 shorter touch along both sides, but that's one meeting, since the shorter one's tip is within the tolerance too. NOTES.md gives the rule.
