@@ -70,15 +70,17 @@ Angles are in radians, and grow from the x axis toward the y axis. The point at 
 In bench/main.stet, a nearest point took about 1 µs, intersecting two ellipses 4 µs, two arcs 8 µs, and the exact conic through five points 20 µs.
 
 ## What's proved
-The proofs are about calls that return.
-- For integer coefficients of any size, `kind` agrees with the textbook's table of invariants, and `shape` gives the same case or fails. Apart from that table, an equation that's called imaginary or a contradiction has no rational solution, and one that's called a point has none but its center.
-- Multiplying integer coefficients through by a nonzero integer or fraction gives an equal `Equation`. Reading floats as integers is only tested.
-- A `unique` equation through five points isn't 0 = 0, and each point solves it, once it's been read as integers. That reading, and that `unique` is the answer unless a point is repeated or four are in line, are only tested.
-- `meets` holds one to four points, for two ellipses or two arcs, and a line gives at most two. That they're the right points, and all of them, is only tested.
-- When `fit` gives an arc, its `start` and `end` are the given ones. `fits` keeps the size of both radii, and `enlarged` multiplies both by the factor that it reports, which is above 1. That it gives an arc when it should, that the curve reaches those ends, and that the factor is just enough, are only tested.
-- `to_endpoints` keeps the arc's two ends, radii, rotation and direction. A `single` is large just when the arc is over half a turn, and `halves` join each other. That they join at the arc's middle, and which form is chosen, are only tested.
-- A transformed arc's ends are exactly what `apply` makes of the old ones, so joined arcs stay joined. An image is a segment or a point just when the transform `is_flat`. `apply` and `is_flat` themselves are only tested.
-- Every `Ellipse`, however it was made, has a finite rotation, and a center and radii within the range above. `Ellipse(…)` accepts all such numbers, unless the center's larger coordinate plus the major radius is beyond 1e150. `Arc(…)` accepts just a finite angle with a sweep of up to one turn. The other calls' refusals are only tested.
+The proofs are about calls that return an answer. Except where the last rule says so, it's only tested that a call accepts good input and refuses bad.
+- **Kinds.** For integer coefficients of any size, `kind` agrees with the textbook's table of invariants, and `shape` gives the same case. An equation that's called imaginary or a contradiction has no rational solution, and one that's called a point has at most one.
+- **Multiples.** Multiplying an equation through by a nonzero integer or fraction gives an equal `Equation`.
+- **Five points.** A `unique` equation isn't 0 = 0, and all five points solve it. That you get `unique` whenever you should is only tested.
+- **Meetings.** `meets` holds one to four points, and a line gives at most two. Only the count is proved. Whether two curves meet at all, and where, is only tested.
+- **Fitting an arc.** An arc from `fit` has the given `start` and `end`. `fits` keeps the size of both radii, and `enlarged` multiplies both by the factor that it reports, which is above 1. It's only tested that the curve reaches those ends, that it follows the rotation and flags, and that the factor is just enough.
+- **Endpoint form.** `to_endpoints` keeps the arc's ends. A `single` or `halves` also keeps its radii, rotation and direction. A `single` is large just when the arc is over half a turn, and `halves` join each other. Which form is chosen, and where the halves join, are only tested.
+- **Transforms.** An image is a segment or a point just when the transform `is_flat`. Otherwise an arc's new ends are exactly what `apply` makes of the old ones, so joined arcs stay joined. `apply` and `is_flat` themselves are only tested.
+- **Ranges.** Every `Ellipse`, however it was made, has a finite rotation, and a center and radii within the range above. `Ellipse(…)` accepts all such numbers, unless the center's larger coordinate plus the major radius is beyond 1e150. `Arc(…)` accepts just a finite angle with a sweep of up to one turn.
+
+The first three rules are about integers. `from_floats` and `through` first turn their floats into integers, and that step is only tested.
 
 ## What's only tested
 Every other position and size: an equation's shape, an ellipse's equation, transforms, bounds, tangents, nearest points, intersections, their order along a line, and overlaps.
