@@ -1,6 +1,7 @@
 import conics { Arc, Ellipse, EndpointArc, Nearest, Point, point }
 import math { pi, tau }
 import random
+import ../src/arc { as_arc }
 import ./model
 import ./samples {
   any_angle, any_arc, any_ellipse, any_point, any_point_around, any_sized_arc, between, distance,
@@ -112,7 +113,7 @@ test "an arc's nearest point is on it, and none is nearer, at any size" (seed: u
 test "a short arc of a large circle has its nearest point inside it, or at the nearer end" {
   radius = each(1e3, 1e6, 1e9)
   form = EndpointArc { start: point(-1, 0), end: point(1, 0), radius_x: radius, radius_y: radius }
-  :fits(arc) = form.fit() else panic("no fit")
+  arc = as_arc(form)
   expect arc.nearest(point(-3, 1)) == :single(form.start)
   expect arc.nearest(point(1.5, -1)) == :single(form.end)
   (target, center) = (point(0.25, -1), point(0, (radius * radius - 1.0).sqrt()))

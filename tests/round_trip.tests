@@ -3,6 +3,7 @@
 import conics { Arc, Ellipse, EndpointArc, Point, point }
 import math { pi, tau }
 import random { Rng }
+import ../src/arc { as_arc, as_single }
 import ./model
 import ./samples {
   any_angle, any_point, any_sign, any_sized_arc, between, distance, out_and_back, power_of_ten,
@@ -75,8 +76,8 @@ test "an arc meets or overlaps what comes back, and only where both are" (seed: 
   var rng = random.new(seed)
   for _ in 0..5 {
     arc = any_sized_arc(edit rng)
-    :single(form) = arc.to_endpoints() else continue
-    back = fitted(form)
+    if arc.start == arc.end { continue }
+    back = as_arc(as_single(arc))
     tolerance = max(model.tolerance(arc.ellipse), model.tolerance(back.ellipse))
     common: List<Point> = match arc.intersect(back) {
       :apart => panic("they have the same ends")
@@ -117,7 +118,7 @@ test "a very short arc and what comes back are one stretch" (seed: u64) {
   var rng = random.new(seed)
   size = power_of_ten(edit rng, -14, -1)
   arc = any_plump_arc(edit rng, size)
-  match arc.intersect(after_trip(arc)) {
+  match arc.intersect(as_arc(as_single(arc))) {
     :overlaps([piece], []) => expect piece.start == arc.start and piece.end == arc.end
     :meets([only]) => expect only.point() == arc.start or only.point() == arc.end
     else => panic("not one stretch")
@@ -179,5 +180,5 @@ test "half of a thin ellipse meets what comes back at both ends" {
 test "a short arc of a needle meets what comes back, on a needle that lies beside it" {
   needle = Ellipse(point(0, 0), 5.02090395230709e-18, 0.5429704431078658, -0.3241860054609216)
   arc = Arc(needle, 0.6266471295308078, 3.3146980213253733e-9)
-  expect arc.intersect(after_trip(arc)) == :meets([:touching(arc.start)])
+  expect arc.intersect(as_arc(as_single(arc))) == :meets([:touching(arc.start)])
 }

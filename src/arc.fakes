@@ -1,0 +1,12 @@
+// Lets a test take any arc to its ends and back, however short or thin it is. What comes back has
+// the same ends on a slightly different ellipse, which is a hard case for the other calls.
+
+pub fn as_single(whole: Arc) -> EndpointArc {
+  whole.between(whole.start, whole.end, whole.sweep.abs() > pi)
+}
+
+// The ends have to differ, and the radii have to be positive.
+pub fn as_arc(form: EndpointArc) -> Arc {
+  if form.fit() is :fits(fitted) | :enlarged(fitted, _) { return fitted }
+  form.arc_over(form.chord_on_circle(form.radius_x, form.radius_y), form.radius_x, form.radius_y)
+}
