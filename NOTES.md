@@ -5,7 +5,6 @@
 - **Is a circle its own kind?** Here it's an ellipse whose radii are equal.
 - **Which endpoint form is meant?** Here it's SVG's, with angles in radians.
 - **Should `to_endpoints` split an arc that's near half a turn?** Its rounded ends place it poorly, so it can come back beyond the tolerance of rule 3. README.md says how far. Two halves would place it better, but every semicircle would then be two arcs in a path. Here it stays `single`.
-- **Should `fit` give a segment when a radius is so large that the arc is straight?** Here it stays an arc, and is only as precise as its radius allows.
 - REVIEWS.md has five smaller questions about rounding, each with an example.
 
 ## Rules that must always hold
@@ -13,15 +12,17 @@
 2. Multiplying an equation through by a nonzero number changes no answer.
 3. Converting a curve to another form, or transforming it, gives the same curve or its true image. If that's degenerate, the result says how.
 4. Two different ellipses give at most four meeting points. Each is on both, and no crossing is missed.
-5. An arc starts and ends at the endpoints that it was given. Radii that are too small grow just enough, and never without a report.
+5. An arc starts and ends at the endpoints that it was given. `fit` and `to_endpoints` keep them exactly in every outcome, so a path never breaks. Radii that are too small grow just enough, and never without a report.
 6. Bounds hold the whole curve, and the curve reaches each side.
 7. No point of a curve is nearer than the one called nearest, and a tangent never cuts its ellipse.
+8. No point of the true arc is farther from its `straightened` segment than the reported gap, but for rounding.
 
 ## Other rules that a user would notice
 - An ellipse keeps the radii and rotation that it was given. One that comes from an equation or a transform has its major radius as `radius_x`.
 - An arc's `start_angle` reads back between -pi and pi. Its sweep may be zero.
 - As in SVG, an endpoint arc ignores the sign of a radius, is a segment if a radius is zero, and is a point if its ends are equal.
 - A chord is taken as a diameter if half its length is within eight roundings of half that diameter's. A rounding is 2⁻⁵² of the ends' largest coordinate. The radii are then left alone, and nothing is reported.
+- `straightened` goes by the true sweep alone. So it's given even if the chord could be taken as a diameter, or if the whole ellipse would reach beyond 1e150. A gap that's too small for a float is 0.
 - `to_endpoints` gives `halves` for an arc that's within about 1e-7 radians of a whole turn. That angle grows with the square root of the largest coordinate over the minor radius. An arc whose ends are equal is a `point` only if it has no length.
 - A transform whose two axes are parallel to within eight roundings is flat, and gives a segment or a point.
 - A stretch where two curves stay within the tolerance is one meeting. Where they part slowly, its point is on both but may be anywhere along that stretch. It's followed along the thinner ellipse, so it joins both sides if that one's tip is within the tolerance, however far the other's tip reaches. For arcs, the stretch is that of their whole ellipses, so it may join two ends across an opening.

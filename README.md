@@ -37,7 +37,7 @@ Angles are in radians, and grow from the x axis toward the y axis. The point at 
 | `Ellipse(center, radius_x, radius_y, rotation)`, `Ellipse.circle(center, radius)` | An ellipse, which also has `foci`, `major_radius`, `minor_radius`, `half_axes` and `angle_of` |
 | `Ellipse.from_axes(center, first, second)` | `ellipse`, `segment` or `point`. The axes needn't be at right angles |
 | `Arc(ellipse, start_angle, sweep)` | An arc of up to one turn, either way |
-| `EndpointArc { … }.fit()` | `fits`, `enlarged` with the factor, `segment` or `point` |
+| `EndpointArc { … }.fit()` | `fits`, `enlarged` with the factor, `straightened` with the gap, `segment` or `point` |
 | `arc.to_endpoints()` | `single`, `halves` for a closed or nearly closed arc, or `point` |
 | `Transform.translate`, `stretch`, `shear`, `rotate` | A transform, which has `then` and `apply` |
 
@@ -57,7 +57,11 @@ Angles are in radians, and grow from the x axis toward the y axis. The point at 
 
 **Ellipses and arcs are floats.** Two places count as one if they're within `ellipse.tolerance()`, which is 1e-13 of the largest coordinate that the ellipse could reach. So a tangent that the package gave you touches once, and an ellipse is the `same` after a trip through its equation.
 
-**An arc is only as precise as its whole ellipse.** Between its exact ends, its points can be off by about 2e-16 of its radius. So treat a nearly straight arc as a segment: one that's 100 long is off by 2 at a radius of 1e16. Bounds are rounded too, and `contains` allows nothing for that.
+**An arc is only as precise as its whole ellipse.** Between its exact ends, its points can be off by about 2e-16 of its radius. `Arc(…)` accepts any small sweep, but one that's 100 long is off by 2 at a radius of 1e16. Bounds are rounded too, and `contains` allows nothing for that.
+
+**A nearly straight arc is `straightened`.** If the true arc would sweep less than 5e-7 radians, `fit` gives `straightened(start, end, gap)`, which you draw as a straight line. The gap is the distance from the chord's middle to the true arc's, and no point of the arc is farther from the line. It stays precise however huge the radii are. It needn't be small: round the tip of an ellipse with radii of 1e11 and 1e20, a chord of 100 has a gap of 12.5.
+- Just above 5e-7 radians, an arc `fits` but is coarse. On a circle, its points can be off by about 1e-9 of its length, and its tolerance is 4e-7 of its length, which is six times its bulge. On an ellipse, both can be larger by the major radius over the minor.
+- A tilted ellipse's axis is rounded. If the ellipse is thin, that can put its gap off by a few roundings of the gap at its tip, times the major radius over the minor.
 
 **The endpoint form can lose more.** An arc that goes through `to_endpoints` and `fit` keeps its ends exactly, but its center has to be found again from them.
 - Near half a turn or a whole one, the curve can move by about 1e-7 of its major radius, times the square root of its largest coordinate over its minor radius. It then `meets` the original instead of overlapping it.
@@ -75,7 +79,7 @@ The proofs are about calls that return an answer. Except where the last rule say
 - **Multiples.** Multiplying an equation through by a nonzero integer or fraction gives an equal `Equation`.
 - **Five points.** A `unique` equation isn't 0 = 0, and all five points solve it. That you get `unique` whenever you should is only tested.
 - **Meetings.** `meets` holds one to four points, and a line gives at most two. Only the count is proved. Whether two curves meet at all, and where, is only tested.
-- **Fitting an arc.** An arc from `fit` has the given `start` and `end`. `fits` keeps the size of both radii, and `enlarged` multiplies both by the factor that it reports, which is above 1. It's only tested that the curve reaches those ends, that it follows the rotation and flags, and that the factor is just enough.
+- **Fitting an arc.** An arc from `fit` has the given `start` and `end`. `fits` keeps the size of both radii, and `enlarged` multiplies both by the factor that it reports, which is above 1. `straightened`, `segment` and `point` have the given ends too, and a large arc is never `straightened`. It's only tested that the curve reaches those ends, that it follows the rotation and flags, and that the factor is just enough. So are the gap and the limit of 5e-7.
 - **Endpoint form.** `to_endpoints` keeps the arc's ends. A `single` or `halves` also keeps its radii, rotation and direction. A `single` is large just when the arc is over half a turn, and `halves` join each other. Which form is chosen, and where the halves join, are only tested.
 - **Transforms.** An image is a segment or a point just when the transform `is_flat`. Otherwise an arc's new ends are exactly what `apply` makes of the old ones, so joined arcs stay joined. `apply` and `is_flat` themselves are only tested.
 - **Ranges.** Every `Ellipse`, however it was made, has a finite rotation, and a center and radii within the range above. `Ellipse(…)` accepts all such numbers, unless the center's larger coordinate plus the major radius is beyond 1e150. `Arc(…)` accepts just a finite angle with a sweep of up to one turn.
@@ -88,6 +92,7 @@ Every other position and size: an equation's shape, an ellipse's equation, trans
 - Lines and arcs are built to pass through one point, at any slant and width and however near an end, and have to meet. Overlaps and counts of crossings are checked down to needles 1e-20 wide.
 - An arc's bounds, nearest point and image, and an ellipse's tangents, are compared with a plain model, tests/model.tests. They have to agree to between 8 and 20 roundings of the largest coordinate, or to the tolerance where that applies. The sizes run from 1e-100 to 1e100, and include needles, specks far from the origin, very short arcs, and those just off half a turn or a whole one.
 - The same arcs go through their endpoint form. Each is compared with its original at nine points, and a `single` is intersected with it.
+- Endpoint arcs that sweep from 1e-60 to 1 are compared with the true arcs that they were made from, and so are their gaps. The limit of 5e-7 is tried from both sides.
 - The tolerances of ellipses and lines, and the "eight roundings" of NOTES.md, are tried from just inside and just outside.
 - Floats from the ends of their range have to give a finite answer or a failure. It isn't proved that no call panics.
 

@@ -25,7 +25,7 @@ fn lay_path() -> Arc? {
       Console.print("The path's radii had to grow {factor} times to reach both gates.")
       path
     }
-    :segment(_, _) | :point(_) => none
+    :straightened(_, _, _) | :segment(_, _) | :point(_) => none
   }
 }
 

@@ -8,5 +8,6 @@ pub fn as_single(whole: Arc) -> EndpointArc {
 // The ends have to differ, and the radii have to be positive.
 pub fn as_arc(form: EndpointArc) -> Arc {
   if form.fit() is :fits(fitted) | :enlarged(fitted, _) { return fitted }
-  form.arc_over(form.chord_on_circle(form.radius_x, form.radius_y), form.radius_x, form.radius_y)
+  (radii, axis) = (point(form.radius_x, form.radius_y), plane.direction_at(form.rotation))
+  form.arc_over(form.chord_on_circle(radii, axis), radii, axis)
 }

@@ -1,6 +1,7 @@
 import conics { Arc, Bounds, Ellipse, EndpointArc, Line, point }
 import math { pi, tau }
 import random
+import ../src/arc { as_arc }
 import ./model
 import ./samples { any_arc, any_sized_arc, distance, is_tight, path }
 
@@ -56,7 +57,7 @@ test "an arc's points and bounds are right to a few roundings, at any size" (see
 test "the bounds of a short arc of a large circle hold its slight bulge" {
   (radius, end) = (each(1e3, 1e5, 1e7), each(point(1, 0), point(0, 1), point(-1, 0), point(0, -1)))
   form = EndpointArc { start: -end, end, radius_x: radius, radius_y: radius }
-  :fits(arc) = form.fit() else panic("no fit")
+  arc = as_arc(form)
   bulge = -end.perpendicular() / (radius + (radius * radius - 1.0).sqrt())
   slack = 2.0 * model.rounding(arc.ellipse)
   expect distance(arc.bounds().min, bulge.min(-end.abs())) <= slack

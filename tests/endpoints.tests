@@ -60,7 +60,7 @@ test "an arc joins its ends, with radii no larger than it needs" (
       expect grown.ellipse.center == (given.start + given.end) / 2.0
       grown
     }
-    :segment(_, _) | :point(_) => panic("it isn't degenerate")
+    :straightened(_, _, _) | :segment(_, _) | :point(_) => panic("it isn't degenerate")
   }
 
   expect distance(arc.ellipse.point_at(arc.start_angle), given.start) <= arc.ellipse.tolerance()
@@ -114,7 +114,7 @@ test "radii are left alone only if they miss by eight roundings or less" {
   match form.fit() {
     :enlarged(_, factor) => expect roundings < -8.0 and factor.is_near(4.0 / radius, 5e-16)
     :fits(arc) => expect roundings > -8.0 and (arc.sweep == pi) == (roundings < 8.0)
-    :segment(_, _) | :point(_) => panic("it isn't degenerate")
+    :straightened(_, _, _) | :segment(_, _) | :point(_) => panic("it isn't degenerate")
   }
 }
 

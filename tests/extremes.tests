@@ -92,6 +92,7 @@ test "an extreme transform or endpoint form gives a finite arc, or fails" (seed:
     }
 
     fit = form.fit() catch _ { continue }
+    if fit is :straightened(_, _, gap) { expect gap.is_finite() and gap >= 0.0 }
     if fit is :fits(arc) | :enlarged(arc, _) {
       expect is_finite(show_arc(arc))
       expect [start, end].all(given => arc.ellipse.distance_to(given) <= arc.ellipse.tolerance())

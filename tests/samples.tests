@@ -108,3 +108,17 @@ pub fn is_tight(bounds: Bounds, samples: [Point]) -> Bool {
   (below, above) = (low - bounds.min, bounds.max - high)
   [below.x, below.y, above.x, above.y].all(margin => -1e-12 <= margin <= 1e-4)
 }
+
+// The distance to a path of straight lines.
+pub fn distance_to_path(corners: [Point], target: Point) -> F64 {
+  var least = distance(corners[0], target)
+  for index in 1..corners.size {
+    (from, to) = (corners[index - 1], corners[index])
+    if from == to { continue }
+    direction = (to - from) / distance(from, to)
+    along = direction.dot(target - from).clamp(0, distance(from, to))
+    least = min(least, distance(direction * along, target - from))
+  }
+
+  least
+}

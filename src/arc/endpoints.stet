@@ -17,8 +17,11 @@ pub data EndpointArc {
 pub type ArcFit =
   | fits(Arc)
   | enlarged(Arc, F64)  // Both radii had to be multiplied by this factor. The arc is half a turn.
+  // The arc would sweep less than 5e-7 radians. After its ends comes the distance from the chord's
+  // middle to the arc's, and no point of the arc is farther than that from the chord.
+  | straightened(Point, Point, F64)
   | segment(Point, Point)  // A radius is zero.
-  | point(Point)  // The two ends are the same.
+  | point(Point)           // The two ends are the same.
 
 // Finds the arc's center and angles. As in SVG, the sign of a radius is ignored.
 pub fn EndpointArc.fit(self) -> ArcFit fails Problem {
@@ -31,6 +34,7 @@ pub fn EndpointArc.fit(self) -> ArcFit fails Problem {
         and factor > 1.0
         and arc.ellipse.radius_x == @radius_x.abs() * factor
         and arc.ellipse.radius_y == @radius_y.abs() * factor
+      :straightened(start, end, _) => identical((start, end), (@start, @end)) and not @is_large
       :segment(start, end) =>
         start == @start and end == @end and (@radius_x == 0.0 or @radius_y == 0.0)
       :point(only) => only == @start and only == @end
@@ -44,27 +48,48 @@ pub fn EndpointArc.fit(self) -> ArcFit fails Problem {
   if @start == @end { return :point(@start) }
   if @radius_x == 0.0 or @radius_y == 0.0 { return :segment(@start, @end) }
 
-  (radius_x, radius_y) = (@radius_x.abs(), @radius_y.abs())
-  plane.check_radius(radius_x)
-  plane.check_radius(radius_y)
-  chord = @chord_on_circle(radius_x, radius_y)
+  radii = point(@radius_x.abs(), @radius_y.abs())
+  plane.check_radius(radii.x)
+  plane.check_radius(radii.y)
+  axis = plane.direction_at(@rotation)
+  if @gap_if_straight(radii, axis) is some(gap) { return :straightened(@start, @end, gap) }
+
+  chord = @chord_on_circle(radii, axis)
   factor = chord.half_length
   if factor > 1.0 {
     diameter = Chord { ..chord, half_length: 1.0 }
-    return :enlarged(@arc_over(diameter, radius_x * factor, radius_y * factor), factor)
+    return :enlarged(@arc_over(diameter, radii * factor, axis), factor)
   }
 
-  :fits(@arc_over(chord, radius_x, radius_y))
+  :fits(@arc_over(chord, radii, axis))
 }
 
 spec fn EndpointArc.has_ends_of(self, arc: Arc) -> Bool { arc.start == @start and arc.end == @end }
 
+// An arc's points are only as precise as its radii, which would swamp one that sweeps less.
+const least_sweep = 5e-7
+const least_half_chord = (least_sweep / 2.0).sin()
+
+// This measures the chord on the unit circle for itself. `chord_on_circle` takes any chord for a
+// diameter if the whole ellipse is within a few roundings of the ends.
+fn EndpointArc.gap_if_straight(self, radii: Point, axis: Point) -> F64? {
+  if @is_large { return none }
+  half_chord = plane.resolve(@end - @start, axis) / (radii * 2.0)
+  if half_chord.length_squared() >= least_half_chord * least_half_chord { return none }
+
+  // On the circle the gap is 1 - depth, which would cancel, or half² / (1 + depth). One factor of
+  // half is stretched back first, since the square could underflow.
+  half = plane.norm(half_chord)
+  depth = (1.0 - half * half).sqrt()
+  half * plane.norm(half_chord.perpendicular() * radii) / (1.0 + depth)
+}
+
 // The step from one end to the other, once the ellipse has been shrunk to the unit circle.
 data Chord { direction: Point, half_length: F64 }
 
-fn EndpointArc.chord_on_circle(self, radius_x: F64, radius_y: F64) -> Chord {
+fn EndpointArc.chord_on_circle(self, radii: Point, axis: Point) -> Chord {
   heading = plane.unit(@end - @start) else panic("the ends differ")
-  shrunk = plane.resolve(heading, plane.direction_at(@rotation)) / point(radius_x, radius_y)
+  shrunk = plane.resolve(heading, axis) / radii
   (needed, available) = (plane.norm(@end - @start) / 2.0, 1.0 / plane.norm(shrunk))
 
   // A chord that's a diameter but for rounding is taken as one. Otherwise an error of 1e-16 would
@@ -77,16 +102,16 @@ fn EndpointArc.chord_on_circle(self, radius_x: F64, radius_y: F64) -> Chord {
   }
 }
 
-fn EndpointArc.arc_over(self, chord: Chord, radius_x: F64, radius_y: F64) -> Arc fails Problem {
+fn EndpointArc.arc_over(self, chord: Chord, radii: Point, axis: Point) -> Arc fails Problem {
   half = chord.half_length
   depth = ((1.0 - half) * (1.0 + half)).sqrt()
   side = if @is_large == @is_positive { -1.0 } else { 1.0 }
   to_center = chord.direction.perpendicular() * (side * depth)
-  offset = (to_center * point(radius_x, radius_y)).rotate(plane.direction_at(@rotation))
+  offset = (to_center * radii).rotate(axis)
   short_way = 2.0 * half.atan2(depth)
   size = if @is_large { tau - short_way } else { short_way }
   Arc {
-    ellipse: Ellipse((@start + @end) / 2.0 + offset, radius_x, radius_y, @rotation),
+    ellipse: Ellipse((@start + @end) / 2.0 + offset, radii.x, radii.y, @rotation),
     start_angle: plane.angle_of(-(to_center + chord.direction * half)),
     sweep: if @is_positive { size } else { -size },
     start: @start,
