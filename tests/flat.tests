@@ -2,8 +2,9 @@
 
 import conics { Arc, Ellipse, EndpointArc, Point, Transform, point }
 import math { tau }
+import random { Rng }
 import ./model
-import ./samples { distance_to_path }
+import ./samples { any_sized_arc, between, distance_to_path, out_and_back, power_of_ten }
 
 fn drawn_piece(form: EndpointArc) -> List<Point> {
   match form.fit() {
@@ -43,4 +44,52 @@ test "an arc round a needle's tip keeps its tip" {
 
 test "an arc of a tilted needle grows no spike" {
   expect drawn(tilted(1e-20)).all(corner => corner.x <= 139.0)
+}
+
+// It's no wider than its tolerance, and often nearly that wide. It may be hardly any longer.
+fn any_needle_arc(edit rng: Rng) -> Arc {
+  wide = any_sized_arc(edit rng)
+  Ellipse { center, rotation, .. } = wide.ellipse
+  speck = model.tolerance(wide.ellipse) * between(edit rng, 0.3, 3)
+  length = if rng.below(4) == 0 { speck } else { wide.ellipse.major_radius() }
+  share = [1.0, between(edit rng, 0.5, 1), power_of_ten(edit rng, -20, 0)][rng.below(3)]
+  width = min(length, model.tolerance(Ellipse.circle(center, length)) * share)
+  (radius_x, radius_y) = if rng.below(2) == 0 { (length, width) } else { (width, length) }
+  Arc(Ellipse(center, radius_x, radius_y, rotation), wide.start_angle, wide.sweep)
+}
+
+fn expect_drawn_within(arc: Arc, limit: F64) {
+  path = drawn(arc)
+  expect path.first() == arc.start and path.last() == arc.end
+  for target in List.filled_by(33, step => model.place(arc, F64(step) / 32.0)) + model.tips(arc) {
+    expect distance_to_path(path, target) <= limit
+  }
+
+  for index in 1..path.size {
+    for step in 0..=4 {
+      expect model.gap(arc, path[index - 1].mix(path[index], F64(step) / 4.0)) <= limit
+    }
+  }
+}
+
+test "a needle's arc and what's drawn for it are within twice the tolerance" (seed: u64) {
+  var rng = random.new(seed)
+  for _ in 0..3 {
+    arc = any_needle_arc(edit rng)
+    expect_drawn_within(arc, 2.0 * model.tolerance(arc.ellipse))
+  }
+}
+
+test "a needle's arc that was moved in from far away is drawn within twice its own tolerance" (
+  seed: u64,
+) {
+  var rng = random.new(seed)
+  for _ in 0..3 {
+    near = any_needle_arc(edit rng)
+    arc = out_and_back(near, near.ellipse.major_radius() * power_of_ten(edit rng, 0, 17))
+
+    // The move can shrink the tolerance until it's no longer a needle.
+    if arc.ellipse.minor_radius() > model.tolerance(arc.ellipse) { continue }
+    expect_drawn_within(arc, 2.0 * model.own_tolerance(arc))
+  }
 }

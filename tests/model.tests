@@ -15,6 +15,12 @@ pub fn rounding(ellipse: Ellipse) -> F64 { F64.epsilon() * reach(ellipse) }
 // As README.md gives it. This is 450 roundings.
 pub fn tolerance(ellipse: Ellipse) -> F64 { 1e-13 * reach(ellipse) }
 
+// An arc also allows for the rounding that shows at its ends.
+pub fn own_tolerance(arc: Arc) -> F64 {
+  error = max(distance(arc.start, place(arc, 0)), distance(arc.end, place(arc, 1)))
+  max(tolerance(arc.ellipse), 4.0 * error)
+}
+
 pub fn place(arc: Arc, fraction: F64) -> Point {
   at_angle(arc.ellipse, arc.start_angle + fraction * arc.sweep)
 }
@@ -23,6 +29,16 @@ fn at_angle(ellipse: Ellipse, angle: F64) -> Point {
   (x, y) = (ellipse.radius_x * angle.cos(), ellipse.radius_y * angle.sin())
   (cos, sin) = (ellipse.rotation.cos(), ellipse.rotation.sin())
   ellipse.center + point(x * cos - y * sin, x * sin + y * cos)
+}
+
+// The ends of the major axis that the arc passes, in order.
+pub fn tips(arc: Arc) -> List<Point> {
+  end_angle = arc.start_angle + arc.sweep
+  (first, last) = (min(arc.start_angle, end_angle), max(arc.start_angle, end_angle))
+  offset = if arc.ellipse.radius_x >= arc.ellipse.radius_y { 0.0 } else { 0.5 }
+  angles = List.filled_by(8, step => (F64(step - 4) + offset) * pi)
+  rising = angles.filter(angle => first < angle < last).map(angle => at_angle(arc.ellipse, angle))
+  if arc.sweep < 0.0 { rising.reversed() } else { rising }
 }
 
 // The least value that `measure` has along the arc. Each sixteenth of the ellipse is searched by
