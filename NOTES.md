@@ -16,6 +16,7 @@
 6. Bounds hold the whole curve, and the curve reaches each side.
 7. No point of a curve is nearer than the one called nearest, and a tangent never cuts its ellipse.
 8. No point of the true arc is farther from its `straightened` segment than the reported gap, but for rounding.
+9. A `flat` path and its arc each stay within twice the tolerance of the other. For an arc that was moved in from far away, that's the arc's own tolerance.
 
 ## Other rules that a user would notice
 - An ellipse keeps the radii and rotation that it was given. One that comes from an equation or a transform has its major radius as `radius_x`.
@@ -23,7 +24,8 @@
 - As in SVG, an endpoint arc ignores the sign of a radius, is a segment if a radius is zero, and is a point if its ends are equal.
 - A chord is taken as a diameter if half its length is within eight roundings of half that diameter's. A rounding is 2⁻⁵² of the ends' largest coordinate. The radii are then left alone, and nothing is reported.
 - `straightened` goes by the true sweep alone. So it's given even if the chord could be taken as a diameter, or if the whole ellipse would reach beyond 1e150. A gap that's too small for a float is 0.
-- `to_endpoints` gives `halves` for an arc that's within about 1e-7 radians of a whole turn. That angle grows with the square root of the largest coordinate over the minor radius. An arc whose ends are equal is a `point` only if it has no length.
+- Unless it's `flat`, `to_endpoints` gives `halves` for an arc that's within about 1e-7 radians of a whole turn. That angle grows with the square root of the largest coordinate over the minor radius. An arc whose ends are equal is a `point` only if it has no length.
+- An arc doesn't pass a tip at the very angle where it starts or ends. A circle that's small enough to be `flat` has its tips at the angles 0 and pi.
 - A transform whose two axes are parallel to within eight roundings is flat, and gives a segment or a point.
 - A stretch where two curves stay within the tolerance is one meeting. Where they part slowly, its point is on both but may be anywhere along that stretch. It's followed along the thinner ellipse, so it joins both sides if that one's tip is within the tolerance, however far the other's tip reaches. For arcs, the stretch is that of their whole ellipses, so it may join two ends across an opening.
 - The gap between two ellipses is measured at a few places, so one that's a little over the tolerance elsewhere may still count as none, and one that's a little under it may be `apart`. Arcs that share an end are never `apart`.

@@ -38,7 +38,7 @@ Angles are in radians, and grow from the x axis toward the y axis. The point at 
 | `Ellipse.from_axes(center, first, second)` | `ellipse`, `segment` or `point`. The axes needn't be at right angles |
 | `Arc(ellipse, start_angle, sweep)` | An arc of up to one turn, either way |
 | `EndpointArc { … }.fit()` | `fits`, `enlarged` with the factor, `straightened` with the gap, `segment` or `point` |
-| `arc.to_endpoints()` | `single`, `halves` for a closed or nearly closed arc, or `point` |
+| `arc.to_endpoints()` | `single`, `halves` for a closed or nearly closed arc, `flat` for one that's seen edge on, or `point` |
 | `Transform.translate`, `stretch`, `shear`, `rotate` | A transform, which has `then` and `apply` |
 
 | Call | On an ellipse | On an arc |
@@ -60,14 +60,16 @@ Angles are in radians, and grow from the x axis toward the y axis. The point at 
 **An arc is only as precise as its whole ellipse.** Between its exact ends, its points can be off by about 2e-16 of its radius. `Arc(…)` accepts any small sweep, but one that's 100 long is off by 2 at a radius of 1e16. Bounds are rounded too, and `contains` allows nothing for that.
 
 **A nearly straight arc is `straightened`.** If the true arc would sweep less than 5e-7 radians, `fit` gives `straightened(start, end, gap)`, which you draw as a straight line. The gap is the distance from the chord's middle to the true arc's, and no point of the arc is farther from the line. It stays precise however huge the radii are. It needn't be small: round the tip of an ellipse with radii of 1e11 and 1e20, a chord of 100 has a gap of 12.5.
-- Just above 5e-7 radians, an arc `fits` but is coarse. On a circle, its points can be off by about 1e-9 of its length, and its tolerance is 4e-7 of its length, which is six times its bulge. On an ellipse, both can be larger by the major radius over the minor.
+- Just above 5e-7 radians, an arc `fits` but is coarse. On a circle, its points can be off by about 2e-9 of its length, and its tolerance is 4e-7 of its length, which is six times its bulge. On an ellipse, both can be larger by the major radius over the minor.
 - A tilted ellipse's axis is rounded. If the ellipse is thin, that can put its gap off by a few roundings of the gap at its tip, times the major radius over the minor.
+
+**An arc that's seen edge on is `flat`.** If its ellipse's minor radius is at most `ellipse.tolerance()`, `to_endpoints` gives `flat(points)`, which you draw with straight lines. The two to four points are the arc's exact start, each tip of the major axis that it passes, in order, and its exact end. A tip within that tolerance of either end is left out, and if none remains and the ends are equal, you get `point`. The path and the arc each stay within twice the tolerance of the other. For an arc that was moved in from far away, that tolerance is at least four times the rounding that shows at its ends.
 
 **The endpoint form can lose more.** An arc that goes through `to_endpoints` and `fit` keeps its ends exactly, but its center has to be found again from them.
 - Near half a turn or a whole one, the curve can move by about 1e-7 of its major radius, times the square root of its largest coordinate over its minor radius. It then `meets` the original instead of overlapping it.
-- A very short arc stays in place, but may be on a different ellipse, and then `meets` the original once.
-- A thin, tilted arc moves more at any sweep, and may come back `enlarged`. If it's thinner than one rounding of its coordinates, the factor can be huge.
-- A closed arc that's that thin can have `halves` whose ends are equal, and those fit as points.
+- A very short arc stays in place, but may be on a different ellipse, and then `meets` the original once. Below 5e-7 radians it comes back `straightened`.
+- A thin arc moves more at any sweep, and may come back slightly `enlarged`. One that's just too wide to be `flat` can move by about a fifth of its major radius near half a turn, a twentieth near a whole turn, and a thousandth at a quarter turn. One that's 100 times as wide moves by a fiftieth at worst.
+- An arc that was moved in from far away keeps the rounding that its ends got there, but `flat` goes only by its ellipse. If it's too wide to be `flat` but thinner than that rounding, it can still lose a tip, or be `enlarged` by a huge factor.
 
 **Bad numbers fail with a `Problem`.** That covers NaN, infinities, coordinates beyond 1e150 and radii below 1e-150, past which squares soon leave a float's range. These are a caller's mistakes, and panic: giving `through` other than five points, and giving `point_at` or `tangent_at` a fraction outside 0 to 1 or an angle that isn't finite.
 
@@ -80,7 +82,7 @@ The proofs are about calls that return an answer. Except where the last rule say
 - **Five points.** A `unique` equation isn't 0 = 0, and all five points solve it. That you get `unique` whenever you should is only tested.
 - **Meetings.** `meets` holds one to four points, and a line gives at most two. Only the count is proved. Whether two curves meet at all, and where, is only tested.
 - **Fitting an arc.** An arc from `fit` has the given `start` and `end`. `fits` keeps the size of both radii, and `enlarged` multiplies both by the factor that it reports, which is above 1. `straightened`, `segment` and `point` have the given ends too, and a large arc is never `straightened`. It's only tested that the curve reaches those ends, that it follows the rotation and flags, and that the factor is just enough. So are the gap and the limit of 5e-7.
-- **Endpoint form.** `to_endpoints` keeps the arc's ends. A `single` or `halves` also keeps its radii, rotation and direction. A `single` is large just when the arc is over half a turn, and `halves` join each other. Which form is chosen, and where the halves join, are only tested.
+- **Endpoint form.** `to_endpoints` keeps the arc's ends. A `single` or `halves` also keeps its radii, rotation and direction. A `single` is large just when the arc is over half a turn, and `halves` join each other. A `flat` path has two to four points. Any answer but `point` is `flat` just when the minor radius is at most the ellipse's `tolerance()`. That tolerance, the choice among the other forms, where the halves join, and a path's tips are only tested.
 - **Transforms.** An image is a segment or a point just when the transform `is_flat`. Otherwise an arc's new ends are exactly what `apply` makes of the old ones, so joined arcs stay joined. `apply` and `is_flat` themselves are only tested.
 - **Ranges.** Every `Ellipse`, however it was made, has a finite rotation, and a center and radii within the range above. `Ellipse(…)` accepts all such numbers, unless the center's larger coordinate plus the major radius is beyond 1e150. `Arc(…)` accepts just a finite angle with a sweep of up to one turn.
 
@@ -91,7 +93,8 @@ Every other position and size: an equation's shape, an ellipse's equation, trans
 - Ordinary curves are compared with dense samples and with round trips. Pairs of ellipses are built to meet at known points, in each pattern of contact.
 - Lines and arcs are built to pass through one point, at any slant and width and however near an end, and have to meet. Overlaps and counts of crossings are checked down to needles 1e-20 wide.
 - An arc's bounds, nearest point and image, and an ellipse's tangents, are compared with a plain model, tests/model.tests. They have to agree to between 8 and 20 roundings of the largest coordinate, or to the tolerance where that applies. The sizes run from 1e-100 to 1e100, and include needles, specks far from the origin, very short arcs, and those just off half a turn or a whole one.
-- The same arcs go through their endpoint form. Each is compared with its original at nine points, and a `single` is intersected with it.
+- The same arcs go through their endpoint form. Each is compared with its original at nine points, and a `single` is intersected with it. Needles and very short arcs are still rebuilt from their ends and intersected too.
+- A `flat` path's tips are compared with the model's. Its distance from its arc is sampled both ways, also for arcs that were moved in from far away.
 - Endpoint arcs that sweep from 1e-60 to 1 are compared with the true arcs that they were made from, and so are their gaps. The limit of 5e-7 is tried from both sides.
 - The tolerances of ellipses and lines, and the "eight roundings" of NOTES.md, are tried from just inside and just outside.
 - Floats from the ends of their range have to give a finite answer or a failure. It isn't proved that no call panics.

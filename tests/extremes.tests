@@ -57,6 +57,7 @@ test "questions about extreme arcs have finite answers" (seed: u64) {
   for _ in 0..10 {
     (arc, other, target) = (wild_arc(edit rng), wild_arc(edit rng), place(edit rng))
     expect is_finite(show_arc(arc))
+    expect is_finite("{arc.to_endpoints()}")
     expect is_finite("{arc.ellipse.intersect(other.ellipse)}")
     expect is_finite("{arc.intersect_line(other.tangent_at(0.5))}")
     expect is_finite("{arc.ellipse.intersect_line(other.tangent_at(0.5))}")

@@ -4,7 +4,7 @@ import conics { Arc, Ellipse, EndpointArc, Point, Transform, point }
 import math { tau }
 import random { Rng }
 import ./model
-import ./samples { any_sized_arc, between, distance_to_path, out_and_back, power_of_ten }
+import ./samples { any_sized_arc, between, distance, distance_to_path, out_and_back, power_of_ten }
 
 fn drawn_piece(form: EndpointArc) -> List<Point> {
   match form.fit() {
@@ -19,6 +19,7 @@ fn drawn(arc: Arc) -> List<Point> {
   match arc.to_endpoints() {
     :single(form) => drawn_piece(form)
     :halves(first, second) => drawn_piece(first) + drawn_piece(second)
+    :flat(points) => points
     :point(only) => [only]
   }
 }
@@ -34,16 +35,46 @@ fn needle() -> Ellipse { Ellipse(point(0, 1), 1, 1e-20) }
 
 fn tilted(radius_y: F64) -> Arc { Arc(Ellipse(point(100, 100), 50, radius_y, 0.5), 0.5, 1) }
 
+fn is_flat_through(arc: Arc, expected: [Point], slack: F64) -> Bool {
+  :flat(points) = arc.to_endpoints() else return false
+  if points.size != expected.size { return false }
+  for index, found in points {
+    if not (distance(found, expected[index]) <= slack) { return false }
+  }
+
+  true
+}
+
 test "a coin that's seen edge on keeps its height" {
-  expect distance_to_path(drawn(coin()), point(100, each(50.0, 150.0))) <= 1e-9
+  middle = point(100, 100)
+  expect is_flat_through(coin(), [middle, point(100, 150), point(100, 50), middle], 0)
 }
 
 test "an arc round a needle's tip keeps its tip" {
-  expect distance_to_path(drawn(Arc(needle(), -1, 2.5)), point(1, 1)) <= 1e-3
+  points = [point(0.5403023, 1), point(1, 1), point(0.0707372, 1)]
+  expect is_flat_through(Arc(needle(), -1, 2.5), points, 5e-8)
+  expect is_flat_through(Arc(needle(), 1.5, -2.5), points.reversed(), 5e-8)
 }
 
+expect Arc(needle(), 0, tau).to_endpoints() == :flat([point(1, 1), point(-1, 1), point(1, 1)])
+expect Arc(needle(), 0, 0).to_endpoints() == :point(point(1, 1))
+
 test "an arc of a tilted needle grows no spike" {
-  expect drawn(tilted(1e-20)).all(corner => corner.x <= 139.0)
+  ends = [point(138.50756, 121.03677), point(103.10389, 101.69566)]
+  expect is_flat_through(tilted(each(1e-20, 1.4e-11)), ends, 7e-6)
+}
+
+expect tilted(1.6e-11).to_endpoints() is :single(_)
+
+test "rounding from far away doesn't make an arc flat" {
+  arc = out_and_back(Arc(Ellipse(point(0, 0), 1, 1e-10), 1, 1), 1e9)
+  expect model.own_tolerance(arc) > 1e-10 and arc.to_endpoints() is :single(_)
+}
+
+test "an arc doesn't pass the tip that it starts on, even if rounding has parted them" {
+  arc = out_and_back(Arc(Ellipse(point(0.1, 0), 0.2, 1e-20), 0, 0), 1e9)
+  expect distance(arc.start, model.place(arc, 0)) > model.tolerance(arc.ellipse)
+  expect arc.to_endpoints() == :point(arc.start)
 }
 
 // It's no wider than its tolerance, and often nearly that wide. It may be hardly any longer.
@@ -91,5 +122,27 @@ test "a needle's arc that was moved in from far away is drawn within twice its o
     // The move can shrink the tolerance until it's no longer a needle.
     if arc.ellipse.minor_radius() > model.tolerance(arc.ellipse) { continue }
     expect_drawn_within(arc, 2.0 * model.own_tolerance(arc))
+  }
+}
+
+fn distance_to_ends(arc: Arc, tip: Point) -> F64 {
+  min(distance(tip, arc.start), distance(tip, arc.end))
+}
+
+test "a flat path has the tips that its arc passes, in order" (seed: u64) {
+  var rng = random.new(seed)
+  for _ in 0..20 {
+    arc = any_needle_arc(edit rng)
+    (tolerance, slack) = (model.tolerance(arc.ellipse), 8.0 * model.rounding(arc.ellipse))
+    passed = model.tips(arc)
+
+    // The model's tips are rounded differently, so it can't judge one that's right on the limit.
+    if passed.any(tip => distance_to_ends(arc, tip).is_near(tolerance, slack)) { continue }
+    tips = passed.filter(tip => distance_to_ends(arc, tip) > tolerance)
+    if tips.is_empty() and arc.start == arc.end {
+      expect arc.to_endpoints() == :point(arc.start)
+    } else {
+      expect is_flat_through(arc, [arc.start] + tips + [arc.end], slack)
+    }
   }
 }

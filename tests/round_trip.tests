@@ -26,6 +26,7 @@ fn place_after_trip(arc: Arc, fraction: F64) -> Point {
     :single(form) => place_on(form, fraction)
     :halves(first, _) if fraction <= 0.5 => place_on(first, 2.0 * fraction)
     :halves(_, second) => place_on(second, 2.0 * fraction - 1.0)
+    :flat(_) => panic("a flat path has no fractions")
     :point(only) => only
   }
 }
@@ -38,7 +39,7 @@ fn reported_gap(arc: Arc) -> F64 {
   match arc.to_endpoints() {
     :single(form) => gap_of(form)
     :halves(first, second) => max(gap_of(first), gap_of(second))
-    :point(_) => 0.0
+    :flat(_) | :point(_) => 0.0
   }
 }
 
@@ -54,15 +55,50 @@ fn drift(arc: Arc) -> F64 {
   error + arc.ellipse.major_radius() * min(blur * leverage, 3.0 * blur.sqrt() + blur)
 }
 
+fn is_edge_on(arc: Arc) -> Bool { arc.ellipse.minor_radius() <= model.tolerance(arc.ellipse) }
+
 test "an arc comes back as nearly as its rounded ends allow, at any size" (seed: u64) {
   var rng = random.new(seed)
   for _ in 0..20 {
     arc = any_sized_arc(edit rng)
+    if is_edge_on(arc) { continue }  // See the next test, and flat.tests.
     allowed = drift(arc) + reported_gap(arc)
     for step in 0..=8 {
       fraction = F64(step) / 8.0
       expect distance(place_after_trip(arc, fraction), model.place(arc, fraction)) <= allowed
     }
+  }
+}
+
+test "a needle's arc is fitted as nearly as its rounded ends allow, at any size" (seed: u64) {
+  var rng = random.new(seed)
+  for _ in 0..20 {
+    arc = any_sized_arc(edit rng)
+    if not is_edge_on(arc) { continue }
+
+    // The ends of a nearly closed arc can't place it, so that's cut in two.
+    count = if arc.sweep.abs() > 1.5 * pi { 2 } else { 1 }
+    for index in 0..count {
+      sweep = arc.sweep / F64(count)
+      piece = Arc(arc.ellipse, arc.start_angle + F64(index) * sweep, sweep)
+      form = as_single(piece)
+      allowed = drift(piece) + gap_of(form)
+      for step in 0..=8 {
+        fraction = F64(step) / 8.0
+        expect distance(place_on(form, fraction), model.place(piece, fraction)) <= allowed
+      }
+    }
+  }
+}
+
+test "an arc that's just too wide to be flat moves no more than README.md says" (seed: u64) {
+  var rng = random.new(seed)
+  center = any_point(edit rng) * power_of_ten(edit rng, -3, 5)
+  for (width, size, limit) in [(1.01, 3.4, 0.21), (1.01, tau, 0.05), (100.0, 3.17, 0.021)] {
+    radius_y = width * model.tolerance(Ellipse.circle(center, 1))
+    ellipse = Ellipse(center, 1, radius_y, any_angle(edit rng))
+    arc = Arc(ellipse, any_angle(edit rng), size - between(edit rng, 0, 0.5))
+    expect distance(place_after_trip(arc, 0.5), model.place(arc, 0.5)) <= limit
   }
 }
 
@@ -82,7 +118,9 @@ test "a nearly closed, thin ellipse stays where it is" {
 }
 
 test "an arc round a needle's tip isn't a point, though its ends are equal" {
-  arc = Arc(Ellipse(point(0, 1), 1, 1e-20), -1, 2)
+  thin = Arc(Ellipse(point(0, 1), 1, 1e-20), -1, 2)
+  expect thin.to_endpoints() == :flat([thin.start, point(1, 1), thin.start])
+  arc = Arc(Ellipse(point(0, 1), 1, 1e-12), -1e-5, 2e-5)
   expect arc.start == arc.end and distance(place_after_trip(arc, 0.5), point(1, 1)) <= 1e-15
 }
 

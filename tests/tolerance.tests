@@ -88,6 +88,28 @@ test "an arc whose ends are equal is a point if it stays within the tolerance of
   gap = each(gaps)
   spike = Arc(Ellipse(point(0, 5), gap, 1e-30), -pi / 2, pi)
   expect (spike.to_endpoints() is :point(_)) == (gap < tolerance)
+
+  // This one is too wide to be flat.
+  angle = (2.0 * gap).sqrt()
+  tip = Arc(Ellipse(point(0, 4), 1, 1e-12), -angle, 2.0 * angle)
+  expect (tip.to_endpoints() is :point(_)) == (gap < tolerance)
+}
+
+test "an arc is flat if its minor radius is at most the tolerance" {
+  limit = oval().tolerance()
+  width = each(0.9 * limit, limit, limit.nextafter(1))
+  for ellipse in [Ellipse(point(0, 0), 5, width), Ellipse(point(0, 0), width, 5)] {
+    expect (Arc(ellipse, 1, each(1.0, tau)).to_endpoints() is :flat(_)) == (width <= limit)
+  }
+}
+
+test "a flat path leaves out a tip that's within the tolerance of either end" {
+  gap = each(gaps)
+  (needle, angle) = (Ellipse(point(0, 0), 5, 1e-20), (2.0 * gap / 5.0).sqrt())
+  for arc in [Arc(needle, -angle, 1.0 + angle), Arc(needle, 1, -1.0 - angle)] {
+    :flat(points) = arc.to_endpoints() else panic("not flat")
+    expect points.has(point(5, 0)) == (gap > tolerance)
+  }
 }
 
 test "a line through the origin has no tolerance of its own, and touches within the ellipse's" {

@@ -123,6 +123,9 @@ pub type EndpointForm =
   | single(EndpointArc)
   // The ends are the same, or so nearly that they can't place the arc.
   | halves(EndpointArc, EndpointArc)
+  // The arc is seen edge on, so draw straight lines through these: its start, each tip of the major
+  // axis that it passes, and its end.
+  | flat(List<Point>)
   | point(Point)  // The arc has no length.
 
 pub fn Arc.to_endpoints(self) -> EndpointForm {
@@ -140,7 +143,21 @@ pub fn Arc.to_endpoints(self) -> EndpointForm {
       and @has_shape_of(second)
       and not first.is_large
       and not second.is_large
+    :flat(points) => 2 <= points.size <= 4
+      and identical((points[0], points[points.size - 1]), (@start, @end))
+      and (points.size > 2 or @start != @end)
     :point(only) => only == @start and only == @end
+  }
+
+  // Rounded ends can't place an arc that's this thin, so it's never left to them.
+  claim if result is not :point(_) {
+    (result is :flat(_)) == (min(@ellipse.radius_x, @ellipse.radius_y) <= @ellipse.tolerance())
+  }
+
+  if @ellipse.minor_radius() <= @ellipse.tolerance() {
+    tips = @tips_between_ends()
+    if tips.is_empty() and @start == @end { return :point(@start) }
+    return :flat([@start] + tips + [@end])
   }
 
   if @needs_halves() {
@@ -156,6 +173,16 @@ spec fn Arc.has_shape_of(self, form: EndpointArc) -> Bool {
     (form.radius_x, form.radius_y, form.rotation),
     (@ellipse.radius_x, @ellipse.radius_y, @ellipse.rotation),
   ) and form.is_positive == (@sweep >= 0.0)
+}
+
+// The tips of the major axis that the arc passes, in order, but for any that's at one of its ends.
+fn Arc.tips_between_ends(self) -> List<Point> {
+  angles = if @ellipse.radius_x >= @ellipse.radius_y { [0.0, pi] } else { [pi / 2.0, -pi / 2.0] }
+  angles
+    .filter(angle => 0.0 < @sweep_to(angle) < @sweep.abs())
+    .sorted_by(angle => @sweep_to(angle))
+    .map(angle => @ellipse.point_at(angle))
+    .filter(tip => min(plane.norm(tip - @start), plane.norm(tip - @end)) > @ellipse.tolerance())
 }
 
 fn Arc.needs_halves(self) -> Bool {
