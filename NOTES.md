@@ -1,11 +1,7 @@
 # Notes
 
 ## Open questions about the spec
-- **When do two curves given in floats touch, or coincide?** The spec asks for exactness only of equations. Circles of radius 0.1 and 0.2 whose centers are 0.3 apart don't touch exactly in floats, but their author means them to. So a gap that rounding could explain counts as no gap. Equations get no such allowance.
-- **Is a circle its own kind?** Here it's an ellipse whose radii are equal.
-- **Which endpoint form is meant?** Here it's SVG's, with angles in radians.
-- **Should `to_endpoints` split an arc that's near half a turn?** Its rounded ends place it poorly, so it can come back beyond the tolerance of rule 3. README.md says how far. Two halves would place it better, but every semicircle would then be two arcs in a path. Here it stays `single`.
-- REVIEWS.md has five smaller questions about rounding, each with an example.
+- **Should `flat` allow for rounding from far away?** It goes by the ellipse's tolerance, and not the arc's own. So `Arc(Ellipse(point(0, 0), 1, 1e-12, 0.5), 0.5, 1)`, moved out to x = 1e9 and back, is `single`, and comes back `enlarged` 9,748 times. That falls short of rule 3.
 
 ## Rules that must always hold
 1. An equation with integer coefficients is never given the wrong kind, however large they are.
@@ -19,12 +15,18 @@
 9. A `flat` path and its arc each stay within twice the tolerance of the other. For an arc that was moved in from far away, that's the arc's own tolerance.
 
 ## Other rules that a user would notice
+- Curves in floats touch, or coincide, if they're within the tolerance. Equations are exact, and get no such allowance.
+- A circle is an ellipse whose radii are equal.
+- The endpoint form is SVG's, with angles in radians.
+- An arc near half a turn stays `single`, unless it's `flat`. It can come back beyond the tolerance of rule 3, and README.md says how far.
+- A transform carries no tolerance from far away, and `Bounds.contains` allows for no rounding.
+- Thin ellipses that nearly coincide may meet only once.
 - An ellipse keeps the radii and rotation that it was given. One that comes from an equation or a transform has its major radius as `radius_x`.
 - An arc's `start_angle` reads back between -pi and pi. Its sweep may be zero.
 - As in SVG, an endpoint arc ignores the sign of a radius, is a segment if a radius is zero, and is a point if its ends are equal.
 - A chord is taken as a diameter if half its length is within eight roundings of half that diameter's. A rounding is 2⁻⁵² of the ends' largest coordinate. The radii are then left alone, and nothing is reported.
 - `straightened` goes by the true sweep alone. So it's given even if the chord could be taken as a diameter, or if the whole ellipse would reach beyond 1e150. A gap that's too small for a float is 0.
-- Unless it's `flat`, `to_endpoints` gives `halves` for an arc that's within about 1e-7 radians of a whole turn. That angle grows with the square root of the largest coordinate over the minor radius. An arc whose ends are equal is a `point` only if it has no length.
+- `to_endpoints` gives `halves` for an arc that's within about 1e-7 radians of a whole turn, unless it's `flat`. That angle grows with the square root of the largest coordinate over the minor radius. An arc whose ends are equal is a `point` only if it has no length.
 - An arc doesn't pass a tip at the very angle where it starts or ends. A circle that's small enough to be `flat` has its tips at the angles 0 and pi.
 - A transform whose two axes are parallel to within eight roundings is flat, and gives a segment or a point.
 - A stretch where two curves stay within the tolerance is one meeting. Where they part slowly, its point is on both but may be anywhere along that stretch. It's followed along the thinner ellipse, so it joins both sides if that one's tip is within the tolerance, however far the other's tip reaches. For arcs, the stretch is that of their whole ellipses, so it may join two ends across an opening.

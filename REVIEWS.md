@@ -20,7 +20,7 @@ All six were then fixed, in the commits that follow the review.
 6. **A nearest point ties with itself.** `Ellipse(origin, 1, 1e-20).nearest(point(0.5, 1))` gave `tied`, with two points that are 2e-20 apart. README.md counts those as one place, so it's `single`. A nearly closed arc of a plump ellipse did the same.
 
 ### For the owner to decide
-Each of these follows from a choice that the spec leaves open, and gives no warning.
+Each of these follows from a choice that the spec leaves open, and gives no warning. The owner has since settled them all: the first two are now `straightened` and `flat`, and the rest are rules in NOTES.md.
 - **A huge radius ruins a short arc.** From (10, 20) to (110, 73), the arc's middle is off by 2e-4 at a radius of 1e12, by 2 at 1e16, and by 2e22 at 3.4e38. At 1e15 it crosses the line x = 200. Three points that are nearly in line give such radii. `fit` could return a `segment` once the bulge is below a rounding, but it would then drop radii that it's now proved to keep.
 - **A closed needle can vanish in endpoint form.** `Arc(Ellipse(point(0, 1), 1, 1e-20), pi / 2, tau)` is 2 wide, but each of its `halves` has equal ends, and fits as a point. Cutting it at its tips would take a third arc.
 - **The endpoint form moves an arc near half a turn,** as README.md says. NOTES.md has the question.
