@@ -63,7 +63,7 @@ Angles are in radians, and grow from the x axis toward the y axis. The point at 
 - Just above 5e-7 radians, an arc `fits` but is coarse. On a circle, its points can be off by about 2e-9 of its length, and its tolerance is 4e-7 of its length, which is six times its bulge. On an ellipse, both can be larger by the major radius over the minor.
 - A tilted ellipse's axis is rounded. If the ellipse is thin, that can put its gap off by a few roundings of the gap at its tip, times the major radius over the minor.
 
-**An arc that's seen edge on is `flat`.** If its ellipse's minor radius is at most `ellipse.tolerance()`, `to_endpoints` gives `flat(points)`, which you draw with straight lines. The two to four points are the arc's exact start, each tip of the major axis that it passes, in order, and its exact end. A tip within that tolerance of either end is left out, and if none remains and the ends are equal, you get `point`. The path and the arc each stay within twice the tolerance of the other. For an arc that was moved in from far away, that tolerance is at least four times the rounding that shows at its ends.
+**An arc that's seen edge on is `flat`.** If its ellipse's minor radius is at most `ellipse.tolerance()`, `to_endpoints` gives `flat(points)`, which you draw with straight lines. The two to four points are the arc's exact start, each tip of the major axis that it passes, in order, and its exact end. A tip within that tolerance of either end is left out, and if none remains and the ends are equal, you get `point`. The path and the arc each stay within twice the tolerance of the other. For an arc that was moved in from far away, that bound is eight times the rounding that shows at its ends, if that's more.
 
 **The endpoint form can lose more.** An arc that goes through `to_endpoints` and `fit` keeps its ends exactly, but its center has to be found again from them.
 - Near half a turn or a whole one, the curve can move by about 1e-7 of its major radius, times the square root of its largest coordinate over its minor radius. It then `meets` the original instead of overlapping it.
