@@ -1,7 +1,7 @@
 # Notes
 
 ## Open questions about the spec
-- **Should `flat` allow for rounding from far away?** It goes by the ellipse's tolerance, and not the arc's own. So `Arc(Ellipse(point(0, 0), 1, 1e-12, 0.5), 0.5, 1)`, moved out to x = 1e9 and back, is `single`, and comes back `enlarged` 9,748 times. That falls short of rule 3.
+None.
 
 ## Rules that must always hold
 1. An equation with integer coefficients is never given the wrong kind, however large they are.
@@ -13,6 +13,10 @@
 7. No point of a curve is nearer than the one called nearest, and a tangent never cuts its ellipse.
 8. No point of the true arc is farther from its `straightened` segment than the reported gap, but for rounding.
 9. A `flat` path and its arc each stay within twice the tolerance of the other. For an arc that was moved in from far away, that's the arc's own tolerance.
+10. Cutting loses nothing and repeats nothing. An arc's pieces run from its exact start to its exact end, each starting exactly where the last ended, and an ellipse's close up exactly. They trace the curve once, and their lengths add up to its own, to within the tolerance for each piece.
+11. A joint is exactly the arc's point at the given distance, or exactly a point that intersecting reports. No cut is kept within the tolerance of an end or of the last cut kept, measured along the curve.
+12. A length is right to 1e-13 of itself. The distances zero and the length give an arc's exact ends, and any other point is right to the arc's tolerance.
+13. A reverse is the same curve with its ends swapped exactly. Pieces and reverses are ordinary arcs, and all these rules hold for them.
 
 ## Other rules that a user would notice
 - Curves in floats touch, or coincide, if they're within the tolerance. Equations are exact, and get no such allowance.
@@ -38,3 +42,10 @@
 - A meeting at an arc's end is given as exactly that end. It's called crossing or touching by what the whole curves do there, and arcs of one ellipse that only share ends are touching.
 - A point that's on the tangent at an arc's end sees that tangent, if it's within half the tolerance of it, or half of 1e-13 of its own largest coordinate. But a point that counts as on the ellipse sees only the tangent there, and none if that's off the arc.
 - `overlaps` gives pieces of the first arc, in its direction. Arcs on opposite sides of a needle overlap where those sides are within half the tolerance.
+- A length takes each angle for just the number that it holds, so the float `pi` is 1.2e-16 short of a tip. That only shows on a very short arc of a thin ellipse.
+- `distance_along` measures to the points that `nearest` gives. One that's within the arc's tolerance of its start gives 0, and one that's first reached within that of its end gives its length.
+- An arc with no sweep heads the way that the angle grows, and so does its reverse.
+- Each side of a needle is cut at its own crossing. The curve that it crosses keeps only the first of two that are within the tolerance, so it may join just one side exactly. A touch, or an end of the other arc, cuts each side that's within the tolerance of it.
+- A shared part only cuts the side of a needle where it begins or ends, so an arc never cuts itself. A closed arc cuts neither its own ellipse nor any arc of it.
+- Where two arcs each have an end in the same meeting, each is met at its own end, and neither is cut there.
+- On a whole ellipse, a cut that's within the tolerance before angle 0 counts as the first. The first cut then stands for both ends when slivers are dropped.
