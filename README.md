@@ -57,19 +57,18 @@ Angles are in radians, and grow from the x axis toward the y axis. The point at 
 
 **Ellipses and arcs are floats.** Two places count as one if they're within `ellipse.tolerance()`, which is 1e-13 of the largest coordinate that the ellipse could reach. So a tangent that the package gave you touches once, and an ellipse is the `same` after a trip through its equation.
 
-**An arc is only as precise as its whole ellipse.** Between its exact ends, its points can be off by about 2e-16 of its radius. `Arc(…)` accepts any small sweep, but one that's 100 long is off by 2 at a radius of 1e16. Bounds are rounded too, and `contains` allows nothing for that.
+**An arc is only as precise as its whole ellipse.** Between its exact ends, its points can be off by about 2e-16 of its radius. `Arc(…)` accepts any small sweep, but one that's 100 long is off by 2 at a radius of 1e16. Bounds are rounded too, and `contains` allows nothing for that. An arc's own tolerance is its ellipse's, or four times the rounding that shows at its ends if that's more, as it can be after a move from far away.
 
 **A nearly straight arc is `straightened`.** If the true arc would sweep less than 5e-7 radians, `fit` gives `straightened(start, end, gap)`, which you draw as a straight line. The gap is the distance from the chord's middle to the true arc's, and no point of the arc is farther from the line. It stays precise however huge the radii are. It needn't be small: round the tip of an ellipse with radii of 1e11 and 1e20, a chord of 100 has a gap of 12.5.
 - Just above 5e-7 radians, an arc `fits` but is coarse. On a circle, its points can be off by about 2e-9 of its length, and its tolerance is 4e-7 of its length, which is six times its bulge. On an ellipse, both can be larger by the major radius over the minor.
 - A tilted ellipse's axis is rounded. If the ellipse is thin, that can put its gap off by a few roundings of the gap at its tip, times the major radius over the minor.
 
-**An arc that's seen edge on is `flat`.** If its ellipse's minor radius is at most `ellipse.tolerance()`, `to_endpoints` gives `flat(points)`, which you draw with straight lines. The two to four points are the arc's exact start, each tip of the major axis that it passes, in order, and its exact end. A tip within that tolerance of either end is left out, and if none remains and the ends are equal, you get `point`. The path and the arc each stay within twice the tolerance of the other. For an arc that was moved in from far away, that bound is eight times the rounding that shows at its ends, if that's more.
+**An arc that's seen edge on is `flat`.** If its ellipse's minor radius is at most the arc's own tolerance, `to_endpoints` gives `flat(points)`, which you draw with straight lines. The two to four points are the arc's exact start, each tip of the major axis that it passes, in order, and its exact end. A tip within `ellipse.tolerance()` of either end is left out, and if none remains and the ends are equal, you get `point`. The path and the arc each stay within twice the arc's tolerance of the other.
 
 **The endpoint form can lose more.** An arc that goes through `to_endpoints` and `fit` keeps its ends exactly, but its center has to be found again from them.
 - Near half a turn or a whole one, the curve can move by about 1e-7 of its major radius, times the square root of its largest coordinate over its minor radius. It then `meets` the original instead of overlapping it.
 - A very short arc stays in place, but may be on a different ellipse, and then `meets` the original once. Below 5e-7 radians it comes back `straightened`.
 - A thin arc moves more at any sweep, and may come back slightly `enlarged`. One that's just too wide to be `flat` can move by about a fifth of its major radius near half a turn, a twentieth near a whole turn, and a thousandth at a quarter turn. One that's 100 times as wide moves by a fiftieth at worst.
-- An arc that was moved in from far away keeps the rounding that its ends got there, but `flat` goes only by its ellipse. If it's too wide to be `flat` but thinner than that rounding, it can still lose a tip, or be `enlarged` by a huge factor.
 
 **Bad numbers fail with a `Problem`.** That covers NaN, infinities, coordinates beyond 1e150 and radii below 1e-150, past which squares soon leave a float's range. These are a caller's mistakes, and panic: giving `through` other than five points, and giving `point_at` or `tangent_at` a fraction outside 0 to 1 or an angle that isn't finite.
 
@@ -82,7 +81,7 @@ The proofs are about calls that return an answer. Except where the last rule say
 - **Five points.** A `unique` equation isn't 0 = 0, and all five points solve it. That you get `unique` whenever you should is only tested.
 - **Meetings.** `meets` holds one to four points, and a line gives at most two. Only the count is proved. Whether two curves meet at all, and where, is only tested.
 - **Fitting an arc.** An arc from `fit` has the given `start` and `end`. `fits` keeps the size of both radii, and `enlarged` multiplies both by the factor that it reports, which is above 1. `straightened`, `segment` and `point` have the given ends too, and a large arc is never `straightened`. It's only tested that the curve reaches those ends, that it follows the rotation and flags, and that the factor is just enough. So are the gap and the limit of 5e-7.
-- **Endpoint form.** `to_endpoints` keeps the arc's ends. A `single` or `halves` also keeps its radii, rotation and direction. A `single` is large just when the arc is over half a turn, and `halves` join each other. A `flat` path has two to four points. Any answer but `point` is `flat` just when the minor radius is at most the ellipse's `tolerance()`. That tolerance, the choice among the other forms, where the halves join, and a path's tips are only tested.
+- **Endpoint form.** `to_endpoints` keeps the arc's ends. A `single` or `halves` also keeps its radii, rotation and direction. A `single` is large just when the arc is over half a turn, and `halves` join each other. A `flat` path has two to four points. Any answer but `point` is `flat` just when the minor radius is at most the arc's own tolerance. That tolerance, the choice among the other forms, where the halves join, and a path's tips are only tested.
 - **Transforms.** An image is a segment or a point just when the transform `is_flat`. Otherwise an arc's new ends are exactly what `apply` makes of the old ones, so joined arcs stay joined. `apply` and `is_flat` themselves are only tested.
 - **Ranges.** Every `Ellipse`, however it was made, has a finite rotation, and a center and radii within the range above. `Ellipse(…)` accepts all such numbers, unless the center's larger coordinate plus the major radius is beyond 1e150. `Arc(…)` accepts just a finite angle with a sweep of up to one turn.
 

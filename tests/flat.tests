@@ -66,9 +66,32 @@ test "an arc of a tilted needle grows no spike" {
 
 expect tilted(1.6e-11).to_endpoints() is :single(_)
 
-test "rounding from far away doesn't make an arc flat" {
-  arc = out_and_back(Arc(Ellipse(point(0, 0), 1, 1e-10), 1, 1), 1e9)
-  expect model.own_tolerance(arc) > 1e-10 and arc.to_endpoints() is :single(_)
+test "rounding from far away makes an arc flat" {
+  near = each(
+    Arc(Ellipse(point(0, 0), 1, 1e-10), 1, 1),
+    Arc(Ellipse(point(0, 0), 1, 1e-12, 0.5), 0.5, 1),
+  )
+  arc = out_and_back(near, 1e9)
+  expect near.to_endpoints() is :single(_)
+  expect arc.to_endpoints() == :flat([arc.start, arc.end])
+}
+
+test "an arc of a tilted needle that was moved in from far away grows no spike" {
+  arc = out_and_back(Arc(Ellipse(point(0, 0), 1, 1e-12, 0.5), 0.5, 1), 1e9)
+  expect is_flat_through(arc, [point(0.770151, 0.420735), point(0.062078, 0.033913)], 7e-7)
+}
+
+test "an arc is flat just when it's no wider than its own tolerance" {
+  limit = model.own_tolerance(out_and_back(Arc(Ellipse(point(0, 0), 1, 1e-10), 1, 1), 1e9))
+  share = each(0.99, 1.01)
+  arc = out_and_back(Arc(Ellipse(point(0, 0), 1, share * limit), 1, 1), 1e9)
+  expect (arc.to_endpoints() is :flat(_)) == (share < 1.0)
+}
+
+test "a tip is only left out if it's within the ellipse's tolerance of an end" {
+  arc = out_and_back(Arc(Ellipse(point(0, 0), 0.3, 1e-10), -1e-4, 1), 1e9)
+  expect distance(arc.start, point(0.3, 0)) < model.own_tolerance(arc)
+  expect arc.to_endpoints() == :flat([arc.start, point(0.3, 0), arc.end])
 }
 
 test "an arc doesn't pass the tip that it starts on, even if rounding has parted them" {
@@ -121,6 +144,16 @@ test "a needle's arc that was moved in from far away is drawn within twice its o
 
     // The move can shrink the tolerance until it's no longer a needle.
     if arc.ellipse.minor_radius() > model.tolerance(arc.ellipse) { continue }
+    expect_drawn_within(arc, 2.0 * model.own_tolerance(arc))
+  }
+}
+
+test "an arc that's thinner than its rounding is drawn within twice its own tolerance" (seed: u64) {
+  var rng = random.new(seed)
+  for _ in 0..3 {
+    near = any_sized_arc(edit rng)
+    arc = out_and_back(near, near.ellipse.minor_radius() * power_of_ten(edit rng, 15, 18))
+    if arc.ellipse.minor_radius() > 0.99 * model.own_tolerance(arc) { continue }
     expect_drawn_within(arc, 2.0 * model.own_tolerance(arc))
   }
 }

@@ -151,10 +151,10 @@ pub fn Arc.to_endpoints(self) -> EndpointForm {
 
   // Rounded ends can't place an arc that's this thin, so it's never left to them.
   claim if result is not :point(_) {
-    (result is :flat(_)) == (min(@ellipse.radius_x, @ellipse.radius_y) <= @ellipse.tolerance())
+    (result is :flat(_)) == (min(@ellipse.radius_x, @ellipse.radius_y) <= @tolerance())
   }
 
-  if @ellipse.minor_radius() <= @ellipse.tolerance() {
+  if @ellipse.minor_radius() <= @tolerance() {
     tips = @tips_between_ends()
     if tips.is_empty() and @start == @end { return :point(@start) }
     return :flat([@start] + tips + [@end])
