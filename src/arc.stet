@@ -1,10 +1,11 @@
 // Part of an ellipse, traced in one direction.
 
-part arc/endpoints, arc/image, arc/intersection, arc/meetings, arc/nearest
+part arc/distances, arc/endpoints, arc/image, arc/intersection, arc/meetings, arc/nearest
 
 import math { pi, tau }
 import ./ellipse { Candidate, Contact, Ellipse, Meeting, Nearest }
 import ./plane { Bounds, Line, Point, Problem, point }
+import ./ruler { Ruler }
 import ./transform { Transform }
 
 // `sweep` is how far the angle changes, and is negative if it falls. The two ends are stored, and

@@ -9,6 +9,7 @@ import math { pi, tau }
 import ./normals
 import ./plane { Bounds, Line, Point, Problem, direction_at, point }
 import ./roots { Sample, rising_root }
+import ./ruler { Ruler }
 import ./transform { PrincipalAxes, Transform }
 
 // `rotation` is the angle from the plane's x axis to the ellipse's own, and `axis` is that
@@ -60,6 +61,9 @@ pub fn Ellipse.foci(self) -> (Point, Point) {
   (@center - offset, @center + offset)
 }
 
+// It's right to 1e-13 of itself.
+pub fn Ellipse.perimeter(self) -> F64 { Ruler(@radii(), 0, 1).perimeter() }
+
 pub fn Ellipse.point_at(self, angle: F64) -> Point {
   require angle.is_finite()
 
@@ -106,4 +110,4 @@ fn Ellipse.shrink(self, step: Point) -> Point { plane.resolve(step, @axis) / @ra
 // A position in the ellipse's own axes.
 fn Ellipse.local(self, position: Point) -> Point { plane.resolve(position - @center, @axis) }
 
-fn Ellipse.radii(self) -> Point { point(@radius_x, @radius_y) }
+internal fn Ellipse.radii(self) -> Point { point(@radius_x, @radius_y) }

@@ -64,3 +64,37 @@ pub fn least(arc: Arc, measure: fn(Point) -> F64) -> F64 {
 }
 
 pub fn gap(arc: Arc, target: Point) -> F64 { least(arc, sample => distance(sample, target)) }
+
+// The length of the first `fraction` of the sweep. It adds up the speed between each vertex of the
+// ellipse and the next.
+pub fn length(arc: Arc, fraction: F64 = 1.0) -> F64 {
+  (size, turn) = (fraction * arc.sweep.abs(), 1.0.copysign(arc.sweep))
+  (cos, sin) = (arc.start_angle.cos(), turn * arc.start_angle.sin())
+  first_vertex = if cos * sin > 0.0 { (cos / sin).atan() } else { (-sin / cos).atan() }
+  var total = 0.0, from = 0.0
+  for quarter in 0..=4 {
+    to = min(size, first_vertex + F64(quarter) * pi / 2.0)
+    total += integral(from, to, swept => {
+      // Adding the two angles first would round away a short sweep.
+      turned = point(cos, sin).rotate(point(swept.cos(), swept.sin()))
+      (arc.ellipse.radius_x * turned.y).hypot(arc.ellipse.radius_y * turned.x)
+    })
+
+    from = to
+  }
+
+  total
+}
+
+// The tanh-sinh rule, whose samples crowd toward both ends.
+fn integral(from: F64, to: F64, value_at: fn(F64) -> F64) -> F64 {
+  if from == to { return 0.0 }
+  var total = 0.0
+  for step in -120..=120 {
+    t = F64(step) / 32.0
+    share = 1.0 / (1.0 + (-2.0 * t.sinh()).exp())
+    total += value_at(from + (to - from) * share) * t.cosh() / t.sinh().cosh().powi(2)
+  }
+
+  total / 64.0 * (to - from)
+}
