@@ -5,6 +5,7 @@ part arc/distances, arc/endpoints, arc/image, arc/intersection, arc/meetings, ar
 import math { pi, tau }
 import ./ellipse { Candidate, Contact, Ellipse, Meeting, Nearest }
 import ./plane { Bounds, Line, Point, Problem, point }
+import ./roots { Sample, rising_root }
 import ./ruler { Ruler }
 import ./transform { Transform }
 

@@ -15,7 +15,13 @@ pub const min_radius = 1e-150
 pub const relative_tolerance = 1e-13
 
 // Why a number was refused, or why an answer can't be given.
-pub type Problem = not_finite | out_of_range | radius_not_positive | no_direction | sweep_too_large
+pub type Problem =
+  | not_finite
+  | out_of_range
+  | radius_not_positive
+  | no_direction
+  | sweep_too_large
+  | past_an_end
 
 pub Problem is Shown {
   fn text(self) -> Text {
@@ -25,6 +31,7 @@ pub Problem is Shown {
       :radius_not_positive => "a radius is zero or negative"
       :no_direction => "a line's direction is zero"
       :sweep_too_large => "an arc sweeps more than one turn"
+      :past_an_end => "a distance is past an end of its arc"
     }
   }
 }

@@ -76,5 +76,6 @@ test "each problem explains itself" {
     "a radius is zero or negative",
     "a line's direction is zero",
     "an arc sweeps more than one turn",
+    "a distance is past an end of its arc",
   ]
 }

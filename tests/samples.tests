@@ -72,6 +72,13 @@ pub fn any_point_around(edit rng: Rng, arc: Arc) -> Point {
   anchors[rng.below(anchors.size)] + step
 }
 
+// Some have been moved in from far away, so their own tolerance is larger than their ellipse's.
+pub fn any_used_arc(edit rng: Rng) -> Arc {
+  arc = if rng.below(4) == 0 { any_arc(edit rng) } else { any_sized_arc(edit rng) }
+  far = arc.ellipse.major_radius() * power_of_ten(edit rng, 0, 12)
+  if rng.below(4) == 0 { out_and_back(arc, far) } else { arc }
+}
+
 // The same arc, with the rounding errors that it would get `far` from the origin.
 pub fn out_and_back(arc: Arc, far: F64) -> Arc {
   :arc(out) = arc.transformed(Transform.translate(far, 0)) else panic("it isn't flat")
