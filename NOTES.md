@@ -43,7 +43,7 @@ None.
 - A point that's on the tangent at an arc's end sees that tangent, if it's within half the tolerance of it, or half of 1e-13 of its own largest coordinate. But a point that counts as on the ellipse sees only the tangent there, and none if that's off the arc.
 - `overlaps` gives pieces of the first arc, in its direction. Arcs on opposite sides of a needle overlap where those sides are within half the tolerance.
 - A length takes each angle for just the number that it holds, so the float `pi` is 1.2e-16 short of a tip. That only shows on a very short arc of a thin ellipse.
-- `distance_along` measures to the points that `nearest` gives. One that's within the arc's tolerance of its start gives 0, and one that's first reached within that of its end gives its length.
+- `distance_along` measures to the points that `nearest` gives. One that's within the arc's tolerance of its start gives 0, and one that's as near its end gives its length, unless the arc passed it earlier.
 - An arc with no sweep heads the way that the angle grows, and so does its reverse.
 - Each side of a needle is cut at its own crossing. The curve that it crosses keeps only the first of two that are within the tolerance, so it may join just one side exactly. A touch, or an end of the other arc, cuts each side that's within the tolerance of it.
 - A shared part only cuts the side of a needle where it begins or ends, so an arc never cuts itself. A closed arc cuts neither its own ellipse nor any arc of it.

@@ -5,5 +5,7 @@ import math { pi }
 
 pub fn arch() -> Arc { Arc(Ellipse(point(0, 0), 200, 50), 0, pi) }
 
+pub fn dome(x: F64 = 0.0) -> Arc { Arc(Ellipse.circle(point(x, 0), 5), 0, pi) }
+
 // It runs out along its lower side to the tip at (1, 1), and farther back along its upper side.
 pub fn needle() -> Arc { Arc(Ellipse(point(0, 1), 1, 1e-20), -1, 2.5) }

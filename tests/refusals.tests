@@ -19,6 +19,7 @@ test "a question about a bad point is refused" {
   arc = Arc(Ellipse(point(0, 0), 2, 1), 0, each(0.0, 1.0))
   expect refusal(() => arc.nearest(bad)) == problem
   expect refusal(() => arc.distance_to(bad)) == problem
+  expect refusal(() => arc.distance_along(bad)) == problem
   expect refusal(() => arc.tangents_from(bad)) == problem
   expect refusal(() => arc.ellipse.nearest(bad)) == problem
   expect refusal(() => arc.ellipse.distance_to(bad)) == problem

@@ -20,6 +20,27 @@ pub fn Arc.tangent_at_distance(self, distance: F64) -> Line fails Problem {
   @tangent_at(@fraction_at(distance))
 }
 
+// The distance along the arc to its nearest point. If there's a choice, it's the least.
+pub fn Arc.distance_along(self, target: Point) -> F64 fails Problem {
+  match @nearest(target) {
+    :single(place) => @first_pass(place)
+    :tied(places) => places.map(place => @first_pass(place)).min_by(distance => distance)
+      else panic("a tie has places")
+    :everywhere => 0.0
+  }
+}
+
+// The distance at which the arc first comes to one of its own points.
+fn Arc.first_pass(self, place: Point) -> F64 {
+  (ruler, tolerance) = (@ruler(), @tolerance())
+  if plane.norm(place - @start) <= tolerance { return 0.0 }
+  var swept = @sweep.abs()
+  for angle in @ellipse.passes(place, tolerance) { swept = min(swept, @sweep_to(angle)) }
+  (distance, length) = (ruler.length_to(swept), ruler.length_to(@sweep.abs()))
+  is_end = plane.norm(place - @end) <= tolerance and length - distance <= tolerance
+  if is_end { length } else { distance }
+}
+
 spec fn Arc.reaches(self, distance: F64) -> Bool {
   distance.is_finite() and -@tolerance() <= distance <= @length() + @tolerance()
 }

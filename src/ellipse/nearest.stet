@@ -43,6 +43,15 @@ internal fn Ellipse.feet(self, target: Point) -> List<F64> {
   normals.feet(@radii(), @local(target))
 }
 
+// The angles at which the outline passes a point that's on it or just beside it. The far side of a
+// needle passes it too.
+internal fn Ellipse.passes(self, place: Point, tolerance: F64) -> List<F64> {
+  feet = @feet(place)
+  [_, across, _, nearest] = feet else return feet.last_items(1)
+  margin = plane.norm(@point_at(nearest) - place) + tolerance
+  if plane.norm(@point_at(across) - place) <= margin { [nearest, across] } else { [nearest] }
+}
+
 internal fn Ellipse.is_circle_around(self, target: Point) -> Bool {
   @radius_x.is_near(@radius_y, @tolerance()) and plane.norm(target - @center) <= @tolerance()
 }
