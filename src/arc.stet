@@ -50,6 +50,15 @@ pub fn Arc.tangent_at(self, fraction: F64) -> Line {
   plane.line_along(@point_at(fraction), direction * @turn())
 }
 
+// The same curve, run the other way.
+pub fn Arc.reversed(self) -> Arc {
+  claim identical((result.start, result.end), (@end, @start))
+  claim identical((result.ellipse, result.sweep), (@ellipse, -@sweep))
+
+  start_angle = if @sweep.abs() == tau { @start_angle } else { plane.principal_angle(@angle_at(1)) }
+  Arc { ..self, start_angle, sweep: -@sweep, start: @end, end: @start }
+}
+
 // The smallest upright rectangle that holds the arc.
 pub fn Arc.bounds(self) -> Bounds {
   whole = @ellipse.bounds()
