@@ -1,6 +1,7 @@
 // Part of an ellipse, traced in one direction.
 
-part arc/distances, arc/endpoints, arc/image, arc/intersection, arc/meetings, arc/nearest
+part arc/cutting, arc/distances, arc/endpoints
+part arc/image, arc/intersection, arc/meetings, arc/nearest
 
 import math { pi, tau }
 import ./ellipse { Candidate, Contact, Ellipse, Meeting, Nearest }

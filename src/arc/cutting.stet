@@ -1,0 +1,51 @@
+// Cuts an arc into pieces that join exactly.
+
+part of arc
+
+// The distances may be in any order, and each joint is exactly `point_at_distance` of one. A cut is
+// dropped if it's within the tolerance of an end, or of the last cut kept.
+pub fn Arc.cut_at(self, distances: [F64]) -> List<Arc> fails Problem {
+  claim succeeds == every distance in distances { @reaches(distance) }
+  claim if succeeds { @is_joined_from(result) }
+
+  marks = distances.map(distance => {
+    fraction = @fraction_at(distance)
+    Mark { distance, cut: Cut { swept: fraction * @sweep.abs(), point: @point_at(fraction) } }
+  })
+
+  @split(marks, @tolerance())
+}
+
+spec fn Arc.is_joined_from(self, pieces: [Arc]) -> Bool {
+  is_chain_on(@ellipse, pieces)
+    and identical((pieces[0].start, pieces[pieces.size - 1].end), (@start, @end))
+}
+
+spec fn is_chain_on(ellipse: Ellipse, pieces: [Arc]) -> Bool {
+  pieces.size >= 1
+    and every piece in pieces { identical(piece.ellipse, ellipse) }
+    and every index in 1..pieces.size { identical(pieces[index].start, pieces[index - 1].end) }
+}
+
+// A cut that's asked for, and its distance along the arc.
+data Mark { distance: F64, cut: Cut }
+
+fn Arc.split(self, marks: [Mark], tolerance: F64) -> List<Arc> {
+  claim @is_joined_from(result)
+  claim if result.size == 1 { identical(result[0], self) }
+
+  length = @length()
+  var pieces = List<Arc>(), last = Mark { distance: 0, cut: Cut { swept: 0, point: @start } }
+  for mark in marks.sorted_by(mark => mark.distance) {
+    if mark.distance - last.distance <= tolerance or length - mark.distance <= tolerance {
+      continue
+    }
+
+    pieces.push(@piece(Span { from: last.cut, to: mark.cut }))
+    last = mark
+  }
+
+  if pieces.is_empty() { return [self] }
+  pieces.push(@piece(Span { from: last.cut, to: Cut { swept: @sweep.abs(), point: @end } }))
+  pieces
+}

@@ -1,0 +1,42 @@
+// Plain ways to judge the pieces that a curve was cut into.
+
+import conics { Arc, Point }
+import math { pi, tau }
+import ./model
+import ./samples { distance }
+
+pub fn joints(pieces: [Arc]) -> List<Point> { pieces[1..].map(piece => piece.start) }
+
+// The expected numbers have six decimal places.
+pub fn has_lengths(pieces: [Arc], expected: [F64]) -> Bool {
+  pieces.map(piece => piece.length().round_to(6)) == expected
+}
+
+pub fn has_joints(pieces: [Arc], expected: [Point]) -> Bool {
+  joints(pieces).map(joint => joint.map(coordinate => coordinate.round_to(6))) == expected
+}
+
+// Nothing is lost or repeated, there's no sliver, and each piece is an ordinary arc.
+pub fn expect_to_make_up(arc: Arc, pieces: [Arc], tolerance: F64) {
+  if pieces is [only] {
+    expect only == arc
+    return
+  }
+
+  slack = 20.0 * model.rounding(arc.ellipse)
+  var reached = arc.start, swept = 0.0, length = 0.0
+  for piece in pieces {
+    expect piece.start == reached and piece.ellipse == arc.ellipse
+    expect piece.sweep.sign() == arc.sweep.sign()
+    expect piece.start_angle.abs() <= pi and piece.sweep.abs() <= tau
+    expect piece.length() > tolerance - slack
+
+    // Comparing angles tells the two sides of a needle apart.
+    expect ((piece.start_angle - arc.start_angle - swept) / 2.0).sin().abs() <= 1e-14
+    expect distance(piece.start, model.place(piece, 0)) <= 2.0 * tolerance + slack
+    (reached, swept, length) = (piece.end, swept + piece.sweep, length + piece.length())
+  }
+
+  expect reached == arc.end and swept.is_near(arc.sweep, 1e-14 * arc.sweep.abs())
+  expect length.is_near(arc.length(), F64(pieces.size) * slack)
+}
