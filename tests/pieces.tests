@@ -40,3 +40,11 @@ pub fn expect_to_make_up(arc: Arc, pieces: [Arc], tolerance: F64) {
   expect reached == arc.end and swept.is_near(arc.sweep, 1e-14 * arc.sweep.abs())
   expect length.is_near(arc.length(), F64(pieces.size) * slack)
 }
+
+// Each joint is exactly one of the places, and each place is at a joint or an end. One that was
+// dropped may be a tolerance along from there, and each of the two may be a tolerance off the arc.
+pub fn expect_cut_at(places: [Point], pieces: [Arc], tolerance: F64) {
+  expect joints(pieces).all(joint => places.has(joint))
+  corners = pieces.flat_map(piece => [piece.start, piece.end])
+  expect places.all(place => corners.any(corner => distance(corner, place) <= 2.5 * tolerance))
+}

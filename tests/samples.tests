@@ -1,6 +1,6 @@
 // Random shapes, and plain ways to judge an answer that don't call the code under test.
 
-import conics { Arc, Bounds, Ellipse, Point, Transform, point }
+import conics { Arc, Bounds, Ellipse, Line, Point, Transform, point }
 import math { pi, tau }
 import random { Rng }
 
@@ -70,6 +70,13 @@ pub fn any_point_around(edit rng: Rng, arc: Arc) -> Point {
   ]
   step = any_point(edit rng) * arc.ellipse.major_radius() * power_of_ten(edit rng, -12, 3)
   anchors[rng.below(anchors.size)] + step
+}
+
+// It passes through a point of the arc, which may be an end. It may be square to it, or a tangent.
+pub fn any_line_through(edit rng: Rng, arc: Arc) -> Line {
+  tangent = arc.tangent_at([0.0, 1.0, 0.5, rng.float(), rng.float()][rng.below(5)])
+  slant = any_angle(edit rng) * [1.0, power_of_ten(edit rng, -9, 0)][rng.below(2)]
+  Line(tangent.point, tangent.direction.rotate(point(slant.cos(), slant.sin())))
 }
 
 // Some have been moved in from far away, so their own tolerance is larger than their ellipse's.

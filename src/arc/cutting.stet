@@ -16,6 +16,15 @@ pub fn Arc.cut_at(self, distances: [F64]) -> List<Arc> fails Problem {
   @split(marks, @tolerance())
 }
 
+// Each joint is exactly a meeting that `intersect_line` gives.
+pub fn Arc.cut_by_line(self, line: Line) -> List<Arc> {
+  claim @is_joined_from(result)
+
+  tolerance = max(@tolerance(), line.tolerance())
+  cuts = @contacts_with_line(line, tolerance).flat_map(contact => @cuts_for(contact, tolerance))
+  @split(@marks_for(cuts), tolerance)
+}
+
 spec fn Arc.is_joined_from(self, pieces: [Arc]) -> Bool {
   is_chain_on(@ellipse, pieces)
     and identical((pieces[0].start, pieces[pieces.size - 1].end), (@start, @end))
@@ -27,8 +36,28 @@ spec fn is_chain_on(ellipse: Ellipse, pieces: [Arc]) -> Bool {
     and every index in 1..pieces.size { identical(pieces[index].start, pieces[index - 1].end) }
 }
 
+// The two sides of a needle touch as one, but each has its own crossing.
+fn Arc.cuts_for(self, contact: Contact, tolerance: F64) -> List<Cut> {
+  match contact.meeting {
+    :crossing(place) => [Cut { swept: @sweep_to(contact.angle), point: place }]
+    :touching(place) => @cuts_on_each_pass(place, tolerance)
+  }
+}
+
+fn Arc.cuts_on_each_pass(self, place: Point, tolerance: F64) -> List<Cut> {
+  @ellipse.passes(place, tolerance).map(angle => Cut { swept: @sweep_to(angle), point: place })
+}
+
 // A cut that's asked for, and its distance along the arc.
 data Mark { distance: F64, cut: Cut }
+
+// This leaves out any cut that's on the rest of the ellipse.
+fn Arc.marks_for(self, cuts: [Cut]) -> List<Mark> {
+  ruler = @ruler()
+  cuts
+    .filter(cut => cut.swept < @sweep.abs())
+    .map(cut => Mark { distance: ruler.length_to(cut.swept), cut })
+}
 
 fn Arc.split(self, marks: [Mark], tolerance: F64) -> List<Arc> {
   claim @is_joined_from(result)

@@ -15,8 +15,9 @@ pub fn Arc.intersect(self, other: Arc) -> ArcIntersection {
   joints = @joints_with(other, tolerance)
   (walker, host) = if @ellipse.walks_round(other.ellipse) { (self, other) } else { (other, self) }
   found = match walker.ellipse.encounter(host.ellipse, tolerance) {
-    :meets(all) =>
-      walker.restrict(all, joints, tolerance, position => host.includes(position, tolerance))
+    :meets(all) => walker
+      .restrict(all, joints, tolerance, position => host.includes(position, tolerance))
+      .map(contact => contact.meeting)
     :same => {
       pieces = @pieces_on(other, tolerance)
       lone = joints.filter(joint => not pieces.any(piece => piece.includes(joint, tolerance)))

@@ -37,12 +37,18 @@ pub fn Arc.intersect_line(self, line: Line) -> List<Meeting> {
   claim result.size <= 2
 
   tolerance = max(@tolerance(), line.tolerance())
-  ends =
-    [@start, @end].filter(end => line.direction.cross(end - line.point).abs() <= tolerance / 2.0)
-  kept = @restrict(@ellipse.contacts_with_line(line, tolerance), ends, tolerance, _ => true)
+  kept = @contacts_with_line(line, tolerance).map(contact => contact.meeting)
 
   // A crossing that's moved to an end of a needle can pass the other side's.
   kept.sorted_by(meeting => line.direction.dot(meeting.point() - @start))
+}
+
+fn Arc.contacts_with_line(self, line: Line, tolerance: F64) -> List<Contact> {
+  claim result.size <= 2
+
+  ends =
+    [@start, @end].filter(end => line.direction.cross(end - line.point).abs() <= tolerance / 2.0)
+  @restrict(@ellipse.contacts_with_line(line, tolerance), ends, tolerance, _ => true)
 }
 
 // Keeps those of the ellipse's meetings that are on this arc and on the other part. `ends` has the
@@ -55,7 +61,7 @@ fn Arc.restrict(
   ends: [Point],
   tolerance: F64,
   is_on_other: fn(Point) -> Bool,
-) -> List<Meeting> {
+) -> List<Contact> {
   claim result.size <= contacts.size
 
   contacts.filter_map(contact => {
@@ -64,13 +70,16 @@ fn Arc.restrict(
       contacts.min_by(other => (angle - other.after).floor_mod(tau)) == contact
     })
 
-    if joint is some(end) { return some(moved_to(contact.meeting, end)) }
+    if joint is some(end) {
+      return some(Contact { meeting: moved_to(contact.meeting, end), angle: @nearest_angle(end) })
+    }
+
     choices = [(contact.meeting, contact.angle)]
       + contact.others.map(angle => (moved_to(contact.meeting, @ellipse.point_at(angle)), angle))
-    (kept, _) = try choices.first_where(
+    (kept, kept_angle) = try choices.first_where(
       ((meeting, angle)) => @has(meeting, angle, tolerance) and is_on_other(meeting.point())
     )
-    some(kept)
+    some(Contact { meeting: kept, angle: kept_angle })
   })
 }
 
