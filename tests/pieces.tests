@@ -1,6 +1,6 @@
 // Plain ways to judge the pieces that a curve was cut into.
 
-import conics { Arc, Point }
+import conics { Arc, Meeting, Point }
 import math { pi, tau }
 import ./model
 import ./samples { distance }
@@ -47,4 +47,13 @@ pub fn expect_cut_at(places: [Point], pieces: [Arc], tolerance: F64) {
   expect joints(pieces).all(joint => places.has(joint))
   corners = pieces.flat_map(piece => [piece.start, piece.end])
   expect places.all(place => corners.any(corner => distance(corner, place) <= 2.5 * tolerance))
+}
+
+// Each point that intersecting reports, and the ends of each shared part.
+pub fn reported(first: Arc, second: Arc) -> List<Point> {
+  match first.intersect(second) {
+    :apart => []
+    :meets(meetings) => meetings.map(Meeting.point)
+    :overlaps(shared, lone) => lone + shared.flat_map(piece => [piece.start, piece.end])
+  }
 }

@@ -74,9 +74,40 @@ pub fn any_point_around(edit rng: Rng, arc: Arc) -> Point {
 
 // It passes through a point of the arc, which may be an end. It may be square to it, or a tangent.
 pub fn any_line_through(edit rng: Rng, arc: Arc) -> Line {
-  tangent = arc.tangent_at([0.0, 1.0, 0.5, rng.float(), rng.float()][rng.below(5)])
-  slant = any_angle(edit rng) * [1.0, power_of_ten(edit rng, -9, 0)][rng.below(2)]
+  (tangent, slant) = (arc.tangent_at(any_share(edit rng)), any_slant(edit rng))
   Line(tangent.point, tangent.direction.rotate(point(slant.cos(), slant.sin())))
+}
+
+// It has a point in common with the arc, which may be an end of either. It may be on the same
+// ellipse, or be a copy that's turned about that point, perhaps only slightly.
+pub fn any_arc_meeting(edit rng: Rng, arc: Arc) -> Arc {
+  if rng.below(4) == 0 {
+    return Arc(arc.ellipse, arc.start_angle + any_share(edit rng) * arc.sweep, any_angle(edit rng))
+  }
+
+  (here, there) = (any_share(edit rng), any_share(edit rng))
+  (source, fraction) = if rng.below(3) == 0 {
+    (arc, here)
+  } else {
+    (any_sized_arc(edit rng), there)
+  }
+
+  (from, to) = (source.point_at(fraction), arc.point_at(here))
+  scale = any_radius(edit rng) * arc.ellipse.major_radius() / source.ellipse.major_radius()
+  turn = any_slant(edit rng)
+  Ellipse { center, radius_x, radius_y, rotation, .. } = source.ellipse
+  moved = to + (center - from).rotate(point(turn.cos(), turn.sin())) * scale
+  Arc(
+    Ellipse(moved, radius_x * scale, radius_y * scale, rotation + turn),
+    source.start_angle,
+    source.sweep,
+  )
+}
+
+fn any_share(edit rng: Rng) -> F64 { [0.0, 1.0, 0.5, rng.float(), rng.float()][rng.below(5)] }
+
+fn any_slant(edit rng: Rng) -> F64 {
+  any_angle(edit rng) * [1.0, power_of_ten(edit rng, -9, 0)][rng.below(2)]
 }
 
 // Some have been moved in from far away, so their own tolerance is larger than their ellipse's.

@@ -25,6 +25,14 @@ pub fn Arc.cut_by_line(self, line: Line) -> List<Arc> {
   @split(@marks_for(cuts), tolerance)
 }
 
+// Each joint is exactly a point that `intersect` gives, or an end of one of its shared parts.
+pub fn Arc.cut_by_arc(self, other: Arc) -> List<Arc> {
+  claim @is_joined_from(result)
+
+  tolerance = max(@tolerance(), other.tolerance())
+  @split(@marks_for(@cuts_by(other, @joints_with(other, tolerance), tolerance)), tolerance)
+}
+
 spec fn Arc.is_joined_from(self, pieces: [Arc]) -> Bool {
   is_chain_on(@ellipse, pieces)
     and identical((pieces[0].start, pieces[pieces.size - 1].end), (@start, @end))
@@ -34,6 +42,26 @@ spec fn is_chain_on(ellipse: Ellipse, pieces: [Arc]) -> Bool {
   pieces.size >= 1
     and every piece in pieces { identical(piece.ellipse, ellipse) }
     and every index in 1..pieces.size { identical(pieces[index].start, pieces[index - 1].end) }
+}
+
+fn Arc.cuts_by(self, other: Arc, joints: [Point], tolerance: F64) -> List<Cut> {
+  match @common_with(other, joints, tolerance) {
+    :contacts(contacts) => contacts.flat_map(contact => {
+      // Where the other arc ends on a needle, the far side's crossing can slide off it.
+      place = contact.meeting.point()
+      if @ellipse.walks_round(other.ellipse) and place != other.start and place != other.end {
+        @cuts_for(contact, tolerance)
+      } else {
+        @cuts_on_each_pass(place, tolerance)
+      }
+    })
+    :parts(pieces, lone) => pieces.flat_map(piece => @cuts_around(piece))
+      + lone.flat_map(place => @cuts_on_each_pass(place, tolerance))
+  }
+}
+
+fn Arc.cuts_around(self, piece: Arc) -> List<Cut> {
+  [0.0, 1.0].map(end => Cut { swept: @sweep_to(piece.angle_at(end)), point: piece.point_at(end) })
 }
 
 // The two sides of a needle touch as one, but each has its own crossing.

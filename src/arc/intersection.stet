@@ -12,23 +12,33 @@ pub fn Arc.intersect(self, other: Arc) -> ArcIntersection {
   claim if result is :meets(meetings) { 1 <= meetings.size <= 4 }
 
   tolerance = max(@tolerance(), other.tolerance())
-  joints = @joints_with(other, tolerance)
-  (walker, host) = if @ellipse.walks_round(other.ellipse) { (self, other) } else { (other, self) }
-  found = match walker.ellipse.encounter(host.ellipse, tolerance) {
-    :meets(all) => walker
-      .restrict(all, joints, tolerance, position => host.includes(position, tolerance))
-      .map(contact => contact.meeting)
-    :same => {
-      pieces = @pieces_on(other, tolerance)
-      lone = joints.filter(joint => not pieces.any(piece => piece.includes(joint, tolerance)))
-      if not pieces.is_empty() { return :overlaps(pieces, lone) }
-      lone.map(joint => Meeting.touching(joint))
-    }
-    // The gap is only measured at a few places, and a joint is a meeting whatever those show.
-    :apart | :inside => joints.first_items(1).map(joint => Meeting.touching(joint))
+  found = match @common_with(other, @joints_with(other, tolerance), tolerance) {
+    :contacts(contacts) => contacts.map(contact => contact.meeting)
+    :parts([], lone) => lone.map(joint => Meeting.touching(joint))
+    :parts(pieces, lone) => return :overlaps(pieces, lone)
   }
 
   if found.is_empty() { :apart } else { :meets(found) }
+}
+
+type Common =
+  | contacts(List<Contact>)        // Their angles are on the ellipse that walks round the other.
+  | parts(List<Arc>, List<Point>)  // As in `overlaps`, but there may be no pieces.
+
+fn Arc.common_with(self, other: Arc, joints: [Point], tolerance: F64) -> Common {
+  (walker, host) = if @ellipse.walks_round(other.ellipse) { (self, other) } else { (other, self) }
+  match walker.ellipse.encounter(host.ellipse, tolerance) {
+    :meets(all) => :contacts(
+      walker.restrict(all, joints, tolerance, position => host.includes(position, tolerance))
+    )
+    :same => {
+      pieces = @pieces_on(other, tolerance)
+      lone = joints.filter(joint => not pieces.any(piece => piece.includes(joint, tolerance)))
+      :parts(pieces, lone)
+    }
+    // The gap is only measured at a few places, and a joint is a meeting whatever those show.
+    :apart | :inside => :parts([], joints.first_items(1))
+  }
 }
 
 // The ends of either arc that are on both, without repeats.
