@@ -26,6 +26,7 @@ pub type Nearest = ellipse.Nearest
 pub type Tangents = ellipse.Tangents
 pub type Meeting = ellipse.Meeting
 pub type EllipseIntersection = ellipse.EllipseIntersection
+pub type EllipseCut = ellipse.EllipseCut
 
 pub type Arc = arc.Arc
 pub type EndpointArc = arc.EndpointArc

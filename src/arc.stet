@@ -1,10 +1,10 @@
 // Part of an ellipse, traced in one direction.
 
 part arc/cutting, arc/distances, arc/endpoints
-part arc/image, arc/intersection, arc/meetings, arc/nearest
+part arc/image, arc/intersection, arc/meetings, arc/nearest, arc/ring
 
 import math { pi, tau }
-import ./ellipse { Candidate, Contact, Ellipse, Meeting, Nearest }
+import ./ellipse { Candidate, Contact, Ellipse, EllipseCut, Meeting, Nearest }
 import ./plane { Bounds, Line, Point, Problem, point }
 import ./roots { Sample, rising_root }
 import ./ruler { Ruler }

@@ -3,9 +3,10 @@
 // Every ellipse is a stretched circle. An angle "on" an ellipse is the angle on that circle, before
 // it was stretched, so the point at angle t is (radius_x cos t, radius_y sin t) in its own axes.
 
-part ellipse/image, ellipse/intersection, ellipse/lines, ellipse/nearest
+part ellipse/cutting, ellipse/image, ellipse/intersection, ellipse/lines, ellipse/nearest
 
 import math { pi, tau }
+import ./arc { Arc }
 import ./normals
 import ./plane { Bounds, Line, Point, Problem, direction_at, point }
 import ./roots { Sample, rising_root }

@@ -16,20 +16,21 @@ pub fn has_joints(pieces: [Arc], expected: [Point]) -> Bool {
   joints(pieces).map(joint => joint.map(coordinate => coordinate.round_to(6))) == expected
 }
 
-// Nothing is lost or repeated, there's no sliver, and each piece is an ordinary arc.
 pub fn expect_to_make_up(arc: Arc, pieces: [Arc], tolerance: F64) {
-  if pieces is [only] {
-    expect only == arc
-    return
-  }
+  expect pieces[0].start == arc.start and pieces[pieces.size - 1].end == arc.end
+  expect pieces.size > 1 or pieces[0] == arc
+  expect_to_trace(arc, pieces, tolerance)
+}
 
+// Nothing is lost or repeated, there's no sliver, and each piece is an ordinary arc.
+pub fn expect_to_trace(arc: Arc, pieces: [Arc], tolerance: F64) {
   slack = 20.0 * model.rounding(arc.ellipse)
-  var reached = arc.start, swept = 0.0, length = 0.0
+  var reached = pieces[0].start, swept = 0.0, length = 0.0
   for piece in pieces {
     expect piece.start == reached and piece.ellipse == arc.ellipse
     expect piece.sweep.sign() == arc.sweep.sign()
     expect piece.start_angle.abs() <= pi and piece.sweep.abs() <= tau
-    expect piece.length() > tolerance - slack
+    expect pieces.size == 1 or piece.length() > tolerance - slack
 
     // Comparing angles tells the two sides of a needle apart.
     expect ((piece.start_angle - arc.start_angle - swept) / 2.0).sin().abs() <= 1e-14
@@ -37,7 +38,7 @@ pub fn expect_to_make_up(arc: Arc, pieces: [Arc], tolerance: F64) {
     (reached, swept, length) = (piece.end, swept + piece.sweep, length + piece.length())
   }
 
-  expect reached == arc.end and swept.is_near(arc.sweep, 1e-14 * arc.sweep.abs())
+  expect swept.is_near(arc.sweep, 1e-14 * arc.sweep.abs())
   expect length.is_near(arc.length(), F64(pieces.size) * slack)
 }
 

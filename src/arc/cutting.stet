@@ -60,7 +60,9 @@ fn Arc.cuts_by(self, other: Arc, joints: [Point], tolerance: F64) -> List<Cut> {
   }
 }
 
+// Where a shared part begins and ends. A closed one does neither.
 fn Arc.cuts_around(self, piece: Arc) -> List<Cut> {
+  if piece.is_closed() { return [] }
   [0.0, 1.0].map(end => Cut { swept: @sweep_to(piece.angle_at(end)), point: piece.point_at(end) })
 }
 
