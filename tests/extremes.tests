@@ -70,6 +70,27 @@ test "questions about extreme arcs have finite answers" (seed: u64) {
   }
 }
 
+test "an extreme arc can be measured, reversed and cut" (seed: u64) {
+  var rng = random.new(seed)
+  for _ in 0..5 {
+    (arc, other, target) = (wild_arc(edit rng), wild_arc(edit rng), place(edit rng))
+    (length, line) = (arc.length(), other.tangent_at(0.5))
+    expect 0.0 <= length <= 1.001 * arc.ellipse.perimeter() <= 7e150
+    expect is_finite(show_line(arc.reversed().tangent_at_distance(length / 3.0)))
+
+    var parts = arc.cut_at([length / 2.0]) + arc.cut_by_line(line) + arc.cut_by_arc(other)
+    for outcome in [arc.ellipse.cut_by_line(line), arc.ellipse.cut_by_arc(other)] {
+      if outcome is :pieces(ring) { parts.extend(ring) }
+    }
+
+    expect parts.all(part => is_finite("{show_arc(part)} {part.length()} {part.to_endpoints()}"))
+    along = arc.distance_along(target) catch _ { continue }
+    expect 0.0 <= along <= length
+    found = arc.point_at_distance(number(edit rng)) catch _ { continue }
+    expect found.is_finite()
+  }
+}
+
 test "an extreme transform or endpoint form gives a finite arc, or fails" (seed: u64) {
   var rng = random.new(seed)
   for _ in 0..10 {

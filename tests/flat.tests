@@ -4,7 +4,9 @@ import conics { Arc, Ellipse, EndpointArc, Point, Transform, point }
 import math { tau }
 import random { Rng }
 import ./model
-import ./samples { any_sized_arc, between, distance, distance_to_path, out_and_back, power_of_ten }
+import ./samples {
+  any_arc_meeting, any_sized_arc, between, distance, distance_to_path, out_and_back, power_of_ten,
+}
 
 fn drawn_piece(form: EndpointArc) -> List<Point> {
   match form.fit() {
@@ -155,6 +157,14 @@ test "an arc that's thinner than its rounding is drawn within twice its own tole
     arc = out_and_back(near, near.ellipse.minor_radius() * power_of_ten(edit rng, 15, 18))
     if arc.ellipse.minor_radius() > 0.99 * model.own_tolerance(arc) { continue }
     expect_drawn_within(arc, 2.0 * model.own_tolerance(arc))
+  }
+}
+
+test "a needle's pieces and its reverse are drawn within twice their own tolerance" (seed: u64) {
+  var rng = random.new(seed)
+  arc = any_needle_arc(edit rng)
+  for part in arc.cut_by_arc(any_arc_meeting(edit rng, arc)) + [arc.reversed()] {
+    expect_drawn_within(part, 2.0 * model.own_tolerance(part))
   }
 }
 
