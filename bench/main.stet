@@ -37,6 +37,17 @@ fn main() {
     ellipses,
     (one, other) => Arc(one, 1, 4).intersect(Arc(other, 0, 4)) is :meets(_),
   )
+  measure("arc length", ellipses, (one, _) => Arc(one, 1, 4).length() > 2.0)
+  measure(
+    "point at a distance",
+    ellipses,
+    (one, _) => Arc(one, 1, 4).point_at_distance(0.4).x < 0.0,
+  )
+  measure(
+    "cut by an arc",
+    ellipses,
+    (one, other) => Arc(one, 1, 4).cut_by_arc(Arc(other, 0, 4)).size > 1,
+  )
   measure(
     "to an equation and back",
     ellipses,

@@ -37,10 +37,11 @@ pub fn Arc.intersect_line(self, line: Line) -> List<Meeting> {
   claim result.size <= 2
 
   tolerance = max(@tolerance(), line.tolerance())
-  kept = @contacts_with_line(line, tolerance).map(contact => contact.meeting)
+  var kept = @contacts_with_line(line, tolerance).map(contact => contact.meeting)
 
   // A crossing that's moved to an end of a needle can pass the other side's.
-  kept.sorted_by(meeting => line.direction.dot(meeting.point() - @start))
+  kept.sort_by(meeting => line.direction.dot(meeting.point() - @start))
+  kept
 }
 
 fn Arc.contacts_with_line(self, line: Line, tolerance: F64) -> List<Contact> {
