@@ -46,6 +46,6 @@ None.
 - `distance_along` measures to the points that `nearest` gives. One that's within the arc's tolerance of its start gives 0, and one that's as near its end gives its length, unless the arc passed it earlier.
 - An arc with no sweep heads the way that the angle grows, and so does its reverse.
 - Each side of a needle is cut at its own crossing. The curve that it crosses keeps only the first of two that are within the tolerance, so it may join just one side exactly. A touch, or an end of the other arc, cuts each side that's within the tolerance of it.
-- A shared part only cuts the side of a needle where it begins or ends, so an arc never cuts itself. A closed arc cuts neither its own ellipse nor any arc of it.
+- A shared part only cuts the side of a needle where it begins or ends, so an arc never cuts itself. A shared part that's closed has no ends, so a closed arc cuts neither its own ellipse nor any arc of it.
 - Where two arcs each have an end in the same meeting, each is met at its own end, and neither is cut there.
 - On a whole ellipse, a cut that's within the tolerance before angle 0 counts as the first. The first cut then stands for both ends when slivers are dropped.

@@ -1,6 +1,6 @@
 # conics
 
-A Stet package for ellipses and other conics. It classifies equations exactly, and converts among an equation, a center with two axes, five points and SVG's endpoint form. It carries ellipses and arcs through affine transforms, and finds their bounds, tangents, nearest points and intersections. Each degenerate outcome is a case of its own.
+A Stet package for ellipses and other conics. It classifies equations exactly, and converts among an equation, a center with two axes, five points and SVG's endpoint form. It carries ellipses and arcs through affine transforms, and finds their bounds, tangents, nearest points and intersections. It measures along arcs, reverses them and cuts them. Each degenerate outcome is a case of its own.
 
 Add it to a project with `stet add PATH/TO/THIS/FOLDER geometry/conics`.
 
@@ -25,6 +25,37 @@ fn main() {
 
 demo/main.stet is a longer tour.
 
+## Dashing and trimming
+A distance runs along an arc from its start. Cutting gives the pieces in order, and each starts exactly where the last one ended.
+
+```stet
+import geometry/conics { Arc, Ellipse, point }
+import math { pi }
+
+// Each dash and each gap is `step` long.
+fn dashes(arc: Arc, step: F64) -> List<Arc> {
+  count = (arc.length() / step).floor().to_int() else panic("the step is too small")
+  pieces = arc.cut_at(List.filled_by(count, index => F64(index + 1) * step))
+  List.filled_by((pieces.size + 1) / 2, index => pieces[2 * index])
+}
+
+// For arcs that cross once, this is the first up to the crossing, and the second from there on.
+fn trimmed(first: Arc, second: Arc) -> (Arc, Arc) {
+  (before, after) = (first.cut_by_arc(second), second.cut_by_arc(first))
+  (before[0], after[after.size - 1])
+}
+
+fn main() {
+  arch = Arc(Ellipse(point(0, 0), 200, 50), 0, pi)
+  Console.print("{dashes(arch, 10).size} dashes")  // 22 dashes
+
+  left = Arc(Ellipse.circle(point(0, 0), 5), 0, pi)
+  right = Arc(Ellipse.circle(point(6, 0), 5), 0, pi)
+  (rise, fall) = trimmed(left, right)
+  Console.print("they join exactly: {rise.end == fall.start}")  // they join exactly: true
+}
+```
+
 ## The calls
 Angles are in radians, and grow from the x axis toward the y axis. The point at angle t on an ellipse is (radius_x cos t, radius_y sin t) in its own axes.
 
@@ -39,6 +70,11 @@ Angles are in radians, and grow from the x axis toward the y axis. The point at 
 | `Arc(ellipse, start_angle, sweep)` | An arc of up to one turn, either way |
 | `EndpointArc { … }.fit()` | `fits`, `enlarged` with the factor, `straightened` with the gap, `segment` or `point` |
 | `arc.to_endpoints()` | `single`, `halves` for a closed or nearly closed arc, `flat` for one that's seen edge on, or `point` |
+| `arc.length()`, `ellipse.perimeter()` | The length along the curve |
+| `arc.point_at_distance(distance)`, `tangent_at_distance` | The point or tangent that far along |
+| `arc.distance_along(point)` | The distance along to the nearest point, or the least if there's a choice |
+| `arc.reversed()` | The same curve, run the other way |
+| `arc.cut_at(distances)` | A list of pieces. The distances may be in any order |
 | `Transform.translate`, `stretch`, `shear`, `rotate` | A transform, which has `then` and `apply` |
 
 | Call | On an ellipse | On an arc |
@@ -51,6 +87,7 @@ Angles are in radians, and grow from the x axis toward the y axis. The point at 
 | `tangents_from(point)` | `inside`, `on_outline` or `outside` | A list of lines |
 | `intersect_line(Line(point, direction))` | A list of meetings, each `crossing` or `touching` | The same |
 | `intersect(other)` | `meets`, `apart`, `inside`, `surrounds` or `same` | `meets`, `apart` or `overlaps` |
+| `cut_by_line(line)`, `cut_by_arc(arc)` | `uncut`, or `pieces` with growing angle, from the first cut at or after angle 0. One cut gives a whole turn | A list of pieces, which is just the arc if nothing cuts it |
 
 ## Precision and speed
 **Equations are exact.** A float is taken for just the number that it holds, so 0.1 isn't a tenth. Five rounded points of a parabola usually give a very long ellipse or hyperbola.
@@ -70,12 +107,19 @@ Angles are in radians, and grow from the x axis toward the y axis. The point at 
 - A very short arc stays in place, but may be on a different ellipse, and then `meets` the original once. Below 5e-7 radians it comes back `straightened`.
 - A thin arc moves more at any sweep, and may come back slightly `enlarged`. One that's just too wide to be `flat` can move by about a fifth of its major radius near half a turn, a twentieth near a whole turn, and a thousandth at a quarter turn. One that's 100 times as wide moves by a fiftieth at worst.
 
-**Bad numbers fail with a `Problem`.** That covers NaN, infinities, coordinates beyond 1e150 and radii below 1e-150, past which squares soon leave a float's range. These are a caller's mistakes, and panic: giving `through` other than five points, and giving `point_at` or `tangent_at` a fraction outside 0 to 1 or an angle that isn't finite.
+**A length is right to 1e-13 of itself,** for the radii and angles that the arc holds, however short or thin it is. A point at a distance is right to the arc's tolerance. Zero and the length give the exact ends, and so does a distance that's past one by at most that tolerance.
 
-In bench/main.stet, a nearest point took about 1 µs, intersecting two ellipses 4 µs, two arcs 8 µs, and the exact conic through five points 20 µs.
+**Cuts join exactly, and leave no slivers.** A joint is exactly the point at the given distance, or one that intersecting reports: a crossing, a touch, an end of a shared part or another shared point. Going from the start, a cut is dropped if it's within the tolerance of either end or of the last cut kept, measured along the arc. Where two curves meet, the larger tolerance applies.
+- A needle is cut on each side that passes a meeting. The curve that it crosses is cut there just once, and may join only one of the sides exactly.
+- A piece or a reverse has a newly rounded start angle, so lengths agree with the original's to the tolerance, and not to 1e-13 of themselves.
+- A meeting can be about a tolerance off the curve. A piece that ends there allows for that in its own tolerance.
+
+**Bad numbers fail with a `Problem`.** That covers NaN, infinities, coordinates beyond 1e150 and radii below 1e-150, past which squares soon leave a float's range. A distance that's more than the tolerance past an end of its arc fails with `past_an_end`. These are a caller's mistakes, and panic: giving `through` other than five points, and giving `point_at` or `tangent_at` a fraction outside 0 to 1 or an angle that isn't finite.
+
+In bench/main.stet, a nearest point took about 1 µs, intersecting two ellipses 4 µs, two arcs 8 µs, and the exact conic through five points 20 µs. A length took under 1 µs, and a point at a distance 2 µs, so ten thousand cuts take about 20 ms.
 
 ## What's proved
-The proofs are about calls that return an answer. Except where the last rule says so, it's only tested that a call accepts good input and refuses bad.
+The proofs are about calls that return an answer. Except where a rule says so, it's only tested that a call accepts good input and refuses bad.
 - **Kinds.** For integer coefficients of any size, `kind` agrees with the textbook's table of invariants, and `shape` gives the same case. An equation that's called imaginary or a contradiction has no rational solution, and one that's called a point has at most one.
 - **Multiples.** Multiplying an equation through by a nonzero integer or fraction gives an equal `Equation`.
 - **Five points.** A `unique` equation isn't 0 = 0, and all five points solve it. That you get `unique` whenever you should is only tested.
@@ -83,18 +127,23 @@ The proofs are about calls that return an answer. Except where the last rule say
 - **Fitting an arc.** An arc from `fit` has the given `start` and `end`. `fits` keeps the size of both radii, and `enlarged` multiplies both by the factor that it reports, which is above 1. `straightened`, `segment` and `point` have the given ends too, and a large arc is never `straightened`. It's only tested that the curve reaches those ends, that it follows the rotation and flags, and that the factor is just enough. So are the gap and the limit of 5e-7.
 - **Endpoint form.** `to_endpoints` keeps the arc's ends. A `single` or `halves` also keeps its radii, rotation and direction. A `single` is large just when the arc is over half a turn, and `halves` join each other. A `flat` path has two to four points. Any answer but `point` is `flat` just when the minor radius is at most the arc's own tolerance. That tolerance, the choice among the other forms, where the halves join, and a path's tips are only tested.
 - **Transforms.** An image is a segment or a point just when the transform `is_flat`. Otherwise an arc's new ends are exactly what `apply` makes of the old ones, so joined arcs stay joined. `apply` and `is_flat` themselves are only tested.
+- **Distances.** `point_at_distance` and `cut_at` accept just the finite distances from zero to `length()`, give or take the arc's tolerance. The point at zero or less is exactly the start. Otherwise, at the length or more, it's exactly the end. The length, the tolerance and the points between are only tested.
+- **Reversing.** A reverse has the same ellipse, the opposite sweep and exactly swapped ends. Its start angle is only tested.
+- **Cutting.** Pieces are on the same ellipse, and each starts exactly where the last ended. An arc's run from its exact start to its exact end, and an ellipse's close up exactly. Which cuts are made and where is only tested. So are the pieces' angles, and with them that they keep the direction, trace the curve once and add up to its length.
 - **Ranges.** Every `Ellipse`, however it was made, has a finite rotation, and a center and radii within the range above. `Ellipse(…)` accepts all such numbers, unless the center's larger coordinate plus the major radius is beyond 1e150. `Arc(…)` accepts just a finite angle with a sweep of up to one turn.
 
 The first three rules are about integers. `from_floats` and `through` first turn their floats into integers, and that step is only tested.
 
 ## What's only tested
-Every other position and size: an equation's shape, an ellipse's equation, transforms, bounds, tangents, nearest points, intersections, their order along a line, and overlaps.
+Every other position and size: an equation's shape, an ellipse's equation, transforms, bounds, tangents, nearest points, intersections, their order along a line, overlaps, lengths, distances along and cuts.
 - Ordinary curves are compared with dense samples and with round trips. Pairs of ellipses are built to meet at known points, in each pattern of contact.
 - Lines and arcs are built to pass through one point, at any slant and width and however near an end, and have to meet. Overlaps and counts of crossings are checked down to needles 1e-20 wide.
 - An arc's bounds, nearest point and image, and an ellipse's tangents, are compared with a plain model, tests/model.tests. They have to agree to between 8 and 20 roundings of the largest coordinate, or to the tolerance where that applies. The sizes run from 1e-100 to 1e100, and include needles, specks far from the origin, very short arcs, and those just off half a turn or a whole one.
 - The same arcs go through their endpoint form. Each is compared with its original at nine points, and a `single` is intersected with it. Needles and very short arcs are still rebuilt from their ends and intersected too.
 - A `flat` path's tips are compared with the model's. Its distance from its arc is sampled both ways, also for arcs that were moved in from far away.
 - Endpoint arcs that sweep from 1e-60 to 1 are compared with the true arcs that they were made from, and so are their gaps. The limit of 5e-7 is tried from both sides.
+- Lengths are compared with 700-digit values. They and the points at distances are also compared with the model's slow integration, at all those sizes.
+- Arcs and ellipses of those sizes are cut by lines and arcs that are built to meet them, and arcs at clusters of distances. The joints are compared with what intersecting reports, and the pieces' angles and lengths with the whole curve's.
 - The tolerances of ellipses and lines, and the "eight roundings" of NOTES.md, are tried from just inside and just outside.
 - Floats from the ends of their range have to give a finite answer or a failure. It isn't proved that no call panics.
 

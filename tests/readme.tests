@@ -1,0 +1,32 @@
+// README.md's examples of dashing and trimming.
+
+import conics { Arc }
+import ./figures { arch, dome }
+import ./pieces { has_lengths }
+import ./samples { is_at }
+
+// Each dash and each gap is `step` long.
+fn dashes(arc: Arc, step: F64) -> List<Arc> {
+  count = (arc.length() / step).floor().to_int() else panic("the step is too small")
+  pieces = arc.cut_at(List.filled_by(count, index => F64(index + 1) * step))
+  List.filled_by((pieces.size + 1) / 2, index => pieces[2 * index])
+}
+
+// For arcs that cross once, this is the first up to the crossing, and the second from there on.
+fn trimmed(first: Arc, second: Arc) -> (Arc, Arc) {
+  (before, after) = (first.cut_by_arc(second), second.cut_by_arc(first))
+  (before[0], after[after.size - 1])
+}
+
+expect has_lengths(dashes(arch(), 10), List.filled(21, 10.0) + [8.921089])
+
+test "a step that divides the length leaves no sliver at the end" {
+  count = each(1..50)
+  expect dashes(arch(), arch().length() / F64(2 * count)).size == count
+}
+
+test "trimmed domes make a pointed arch" {
+  (rise, fall) = trimmed(dome(), dome(6))
+  expect rise.start == dome().start and rise.end == fall.start and fall.end == dome(6).end
+  expect is_at(rise.end, 3, 4)
+}
