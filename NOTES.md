@@ -1,7 +1,7 @@
 # Notes
 
 ## Open questions about the spec
-None.
+- **Should a crossing of one side of a needle cut the other side too?** Today each side is cut once, at its own crossing. At a shallow slant the two crossings can be more than the tolerance apart, though each is within it of both sides. Cutting both sides at both would add two tiny pieces.
 
 ## Rules that must always hold
 1. An equation with integer coefficients is never given the wrong kind, however large they are.

@@ -47,7 +47,8 @@ spec fn is_chain_on(ellipse: Ellipse, pieces: [Arc]) -> Bool {
 fn Arc.cuts_by(self, other: Arc, joints: [Point], tolerance: F64) -> List<Cut> {
   match @common_with(other, joints, tolerance) {
     :contacts(contacts) => contacts.flat_map(contact => {
-      // Where the other arc ends on a needle, the far side's crossing can slide off it.
+      // A contact's angle is only of use to the walker. And an end of the other arc has to cut both
+      // sides of a needle, since rounding can slide the far side's own crossing past that end.
       place = contact.meeting.point()
       if @ellipse.walks_round(other.ellipse) and place != other.start and place != other.end {
         @cuts_for(contact, tolerance)
