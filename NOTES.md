@@ -1,7 +1,9 @@
 # Notes
 
 ## Open questions about the spec
-- **Should a crossing of one side of a needle cut the other side too?** Today each side is cut once, at its own crossing. At a shallow slant the two crossings can be more than the tolerance apart, though each is within it of both sides. Cutting both sides at both would add two tiny pieces.
+- **Should a path allow for what rounding does to an arc's shape?** Today its commands are just its endpoint form's, whatever the decimals, as the ticket asks. So rule 3 is taken to cover that form, and not the rounded text, which can draw something quite different. At 2 decimals:
+  - A circle of radius 5 that's 0.0001 radians short of closing is `M 5 0 A 5 5 0 1 1 5 0`, which SVG draws as nothing. Writing it as two halves would keep it.
+  - The arc with radii of 1 and 0.001, from angle -1 with a sweep of 2.5, is `M 0.54 0 A 1 0 0 0 1 0.07 0`. SVG draws a straight line, which misses the tip at (1, 0). Writing it as a flat path would keep that.
 
 ## Rules that must always hold
 1. An equation with integer coefficients is never given the wrong kind, however large they are.
@@ -17,6 +19,8 @@
 11. A joint is exactly the arc's point at the given distance, or exactly a point that intersecting reports. No cut is kept within the tolerance of an end or of the last cut kept, measured along the curve.
 12. A length is right to 1e-13 of itself. The distances zero and the length give an arc's exact ends, and any other point is right to the arc's tolerance.
 13. A reverse is the same curve with its ends swapped exactly. Pieces and reverses are ordinary arcs, and all these rules hold for them.
+14. A path's text is always valid SVG, and no number in it has more decimals than were asked for.
+15. Each arc of a path is written from its own start to its own end, both rounded in the same way. So arcs that join exactly still join, even in separate texts.
 
 ## Other rules that a user would notice
 - Curves in floats touch, or coincide, if they're within the tolerance. Equations are exact, and get no such allowance.
@@ -45,7 +49,9 @@
 - A length takes each angle for just the number that it holds, so the float `pi` is 1.2e-16 short of a tip. That only shows on a very short arc of a thin ellipse.
 - `distance_along` measures to the points that `nearest` gives. One that's within the arc's tolerance of its start gives 0, and one that's as near its end gives its length, unless the arc passed it earlier.
 - An arc with no sweep heads the way that the angle grows, and so does its reverse.
-- Each side of a needle is cut at its own crossing. The curve that it crosses keeps only the first of two that are within the tolerance, so it may join just one side exactly. A touch, or an end of the other arc, cuts each side that's within the tolerance of it.
+- Each side of a needle is cut once, at its own crossing, however shallow the slant. The curve that it crosses keeps only the first of two that are within the tolerance, so it may join just one side exactly. A touch, or an end of the other arc, cuts each side that's within the tolerance of it.
 - A shared part only cuts the side of a needle where it begins or ends, so an arc never cuts itself. A shared part that's closed has no ends, so a closed arc cuts neither its own ellipse nor any arc of it.
 - Where two arcs each have an end in the same meeting, each is met at its own end, and neither is cut there.
 - On a whole ellipse, a cut that's within the tolerance before angle 0 counts as the first. The first cut then stands for both ends when slivers are dropped.
+- A path's rotation is turned into degrees as a float, brought to between 0 and 180, and then rounded. So -22.5 degrees is 158 with no decimals, and the twelfth decimal can be off by one. A circle's rotation is written too.
+- A path with an end that isn't finite fails with `not_finite`. An arc can only get one from a long chain of transforms that magnifies its rounding.
