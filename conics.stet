@@ -10,6 +10,7 @@ import ./src/equation
 import ./src/plane
 import ./src/quadratic
 import ./src/shape
+import ./src/svg
 import ./src/transform
 
 pub type Point = plane.Point
@@ -34,6 +35,9 @@ pub type ArcFit = arc.ArcFit
 pub type EndpointForm = arc.EndpointForm
 pub type ArcImage = arc.ArcImage
 pub type ArcIntersection = arc.ArcIntersection
+
+// The text of an SVG path that draws the arcs in order, rounded to between 0 and 12 decimals.
+pub fn svg_path(arcs: [Arc], decimals: Int) -> Text fails Problem { svg.path(arcs, decimals) }
 
 pub type Equation = equation.Equation
 pub type FivePointFit = equation.FivePointFit

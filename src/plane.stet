@@ -22,6 +22,7 @@ pub type Problem =
   | no_direction
   | sweep_too_large
   | past_an_end
+  | decimals_out_of_range
 
 pub Problem is Shown {
   fn text(self) -> Text {
@@ -32,6 +33,7 @@ pub Problem is Shown {
       :no_direction => "a line's direction is zero"
       :sweep_too_large => "an arc sweeps more than one turn"
       :past_an_end => "a distance is past an end of its arc"
+      :decimals_out_of_range => "the count of decimals isn't from 0 to 12"
     }
   }
 }

@@ -78,5 +78,6 @@ test "each problem explains itself" {
     "a line's direction is zero",
     "an arc sweeps more than one turn",
     "a distance is past an end of its arc",
+    "the count of decimals isn't from 0 to 12",
   ]
 }

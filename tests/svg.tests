@@ -1,0 +1,78 @@
+// Examples of SVG paths.
+
+import conics { Arc, Ellipse, point, svg_path }
+import math { pi, tau }
+import ./figures { dome, needle }
+
+fn slope(rotation: F64 = 0.0) -> Arc { Arc(Ellipse(point(0, 0), 200, 50, rotation), 0, 1) }
+
+// It has no sweep, and is 1 to the right of this center.
+fn dot(x: F64, y: F64) -> Arc { Arc(Ellipse.circle(point(x, y), 1), 0, 0) }
+
+fn written_rotation(radians: F64, decimals: Int) -> Text {
+  svg_path([slope(radians)], decimals).split(' ').list()[6]
+}
+
+expect svg_path([slope()], 2) == "M 200 0 A 200 50 0 0 1 108.06 42.07"
+expect svg_path([slope(-1e-9)], 2) == "M 200 0 A 200 50 0 0 1 108.06 42.07"
+expect svg_path([slope()], 0) == "M 200 0 A 200 50 0 0 1 108 42"
+expect svg_path([slope().reversed()], 2) == "M 108.06 42.07 A 200 50 0 0 0 200 0"
+
+test "a large arc of a tilted ellipse" {
+  arc = Arc(Ellipse(point(10, 20), 30, 12.5, -pi / 6.0), 0.5, -4.5)
+  expect svg_path([arc], 3) == "M 35.797 12.026 A 30 12.5 150 1 0 -2.252 37.997"
+}
+
+expect svg_path([Arc(dome().ellipse, 0, tau)], 2) == "M 5 0 A 5 5 0 0 1 -5 0 A 5 5 0 0 1 5 0"
+expect svg_path([needle()], 2) == "M 0.54 1 L 1 1 L 0.07 1"
+
+test "a move is left out only after an exact joint" {
+  expect svg_path([dome(), dome(-10)], 2) == "M 5 0 A 5 5 0 0 1 -5 0 A 5 5 0 0 1 -15 0"
+  expect svg_path([dome(), dome(-10.0 - 2e-15)], 2)
+    == "M 5 0 A 5 5 0 0 1 -5 0 M -5 0 A 5 5 0 0 1 -15 0"
+}
+
+test "a point at a joint adds nothing" {
+  arcs = [dot(4, 0), dome(), dot(-6, 0), dome(-10), dot(-16, 0)]
+  expect svg_path(arcs, 2) == "M 5 0 A 5 5 0 0 1 -5 0 A 5 5 0 0 1 -15 0"
+}
+
+test "a point that's elsewhere breaks the path" {
+  expect svg_path([dome(), dot(0, 0), dome(-10)], 2)
+    == "M 5 0 A 5 5 0 0 1 -5 0 M 1 0 M -5 0 A 5 5 0 0 1 -15 0"
+}
+
+expect svg_path([dot(-1.125, -0.001)], 2) == "M -0.13 0"
+expect svg_path([dot(0, 1.005)], 2) == "M 1 1"
+expect svg_path([dot(1e21, 1e-7)], 12) == "M 1000000000000000000000 0.0000001"
+expect svg_path([dot(1e23, -0.4)], 0) == "M 99999999999999991611392 0"
+expect svg_path([dot(1.5, -99.5)], 0) == "M 3 -100"
+
+test "whole degrees stay whole, and come to between 0 and 180" {
+  for degrees in -720..=720 {
+    expect written_rotation(F64(degrees).to_radians(), 12) == "{degrees.floor_mod(180)}"
+  }
+}
+
+expect written_rotation(pi - 1e-4, 1) == "0"
+expect written_rotation(pi - 1e-4, 2) == "179.99"
+expect written_rotation(-pi / 8.0, 0) == "158"
+
+// These were worked out to 400 digits.
+expect written_rotation(1e22, 9) == "121.548141052"
+expect written_rotation(-1e308, 9) == "26.961808982"
+
+// NOTES.md asks the owner about these two.
+test "rounding doesn't change which commands draw an arc" {
+  expect svg_path([Arc(dome().ellipse, 0, tau - 1e-4)], 2) == "M 5 0 A 5 5 0 1 1 5 0"
+  thin = Arc(Ellipse(point(0, 0), 1, 0.001), -1, 2.5)
+  expect svg_path([thin], 2) == "M 0.54 0 A 1 0 0 0 1 0.07 0"
+}
+
+expect svg_path([], each(0..=12)) == ""
+
+test "other counts of decimals are refused, even with nothing to write" {
+  decimals = each(-1, 13, Int.min_value(), Int.max_value())
+  expect svg_path([slope()], decimals) fails :decimals_out_of_range
+  expect svg_path([], decimals) fails :decimals_out_of_range
+}
