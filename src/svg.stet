@@ -9,6 +9,10 @@ type Command = move(Point) | line(Point) | arc(EndpointArc)
 
 pub fn path(arcs: [Arc], decimals: Int) -> Text fails Problem {
   places = Decimals.of(decimals) else fail :decimals_out_of_range
+
+  // Transforms can magnify the rounding at an arc's ends until they overflow.
+  if not arcs.all(part => part.start.is_finite() and part.end.is_finite()) { fail :not_finite }
+
   var text = ""
   for index in 0..arcs.size {
     for command in commands_at(arcs, index) {

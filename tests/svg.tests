@@ -1,8 +1,9 @@
 // Examples of SVG paths.
 
-import conics { Arc, Ellipse, point, svg_path }
+import conics { Arc, Ellipse, Transform, point, svg_path }
 import math { pi, tau }
 import ./figures { dome, needle }
+import ./samples { out_and_back }
 
 fn slope(rotation: F64 = 0.0) -> Arc { Arc(Ellipse(point(0, 0), 200, 50, rotation), 0, 1) }
 
@@ -75,4 +76,27 @@ test "other counts of decimals are refused, even with nothing to write" {
   decimals = each(-1, 13, Int.min_value(), Int.max_value())
   expect svg_path([slope()], decimals) fails :decimals_out_of_range
   expect svg_path([], decimals) fails :decimals_out_of_range
+}
+
+fn moved(arc: Arc, change: Transform) -> Arc {
+  :arc(image) = arc.transformed(change) else panic("it isn't flat")
+  image
+}
+
+// Each trip rounds the center down and the start up, which doubles the gap between them.
+fn with_infinite_start() -> Arc {
+  var arc = Arc(Ellipse.circle(point(0, 0), 2.0.powi(-400)), 0, pi)
+  for _ in 0..600 {
+    gap = arc.start.x
+    arc = out_and_back(moved(arc, Transform.translate(gap, 0)), gap * 2.0.powi(53))
+  }
+
+  enlarge = Transform.stretch(1e130, 1e130)
+  moved(moved(arc, enlarge), enlarge)
+}
+
+test "an end that isn't finite is refused" {
+  broken = with_infinite_start()
+  expect broken.start.x == F64.infinity()
+  expect svg_path([dome(), each(broken, broken.reversed())], 2) fails :not_finite
 }
