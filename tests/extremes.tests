@@ -1,9 +1,10 @@
 // Whatever floats a caller gives, each call either fails or gives finite numbers. None panics.
 
-import conics { Arc, Ellipse, EndpointArc, Equation, Line, Point, Transform, point }
+import conics { Arc, Ellipse, EndpointArc, Equation, Line, Point, Transform, point, svg_path }
 import math { pi, tau }
 import random { Rng }
 import ./samples { between }
+import ./svg_model { is_path_of }
 
 const awkward: List<F64> = [
   0.0,
@@ -89,6 +90,12 @@ test "an extreme arc can be measured, reversed and cut" (seed: u64) {
     found = arc.point_at_distance(number(edit rng)) catch _ { continue }
     expect found.is_finite()
   }
+}
+
+test "extreme arcs are written as the model says" (seed: u64) {
+  var rng = random.new(seed)
+  (arcs, decimals) = (List.filled_by(5, _ => wild_arc(edit rng)), rng.below(13))
+  expect is_path_of(svg_path(arcs, decimals), arcs, decimals)
 }
 
 test "an extreme transform or endpoint form gives a finite arc, or fails" (seed: u64) {
