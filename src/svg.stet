@@ -8,10 +8,14 @@ type Decimals = Int where 0 <= it <= 12
 type Command = move(Point) | line(Point) | arc(EndpointArc)
 
 pub fn path(arcs: [Arc], decimals: Int) -> Text fails Problem {
+  spec has_finite_ends = every one in arcs { one.start.is_finite() and one.end.is_finite() }
+
+  claim succeeds == (0 <= decimals <= 12 and has_finite_ends)
+
   places = Decimals.of(decimals) else fail :decimals_out_of_range
 
   // Transforms can magnify the rounding at an arc's ends until they overflow.
-  if not arcs.all(part => part.start.is_finite() and part.end.is_finite()) { fail :not_finite }
+  if not arcs.all(one => one.start.is_finite() and one.end.is_finite()) { fail :not_finite }
 
   var text = ""
   for index in 0..arcs.size {
@@ -28,6 +32,20 @@ pub fn path(arcs: [Arc], decimals: Int) -> Text fails Problem {
 fn commands_at(arcs: [Arc], index: Int) -> List<Command> {
   require 0 <= index < arcs.size
 
+  spec current = arcs[index]
+  spec is_joined = index > 0 and arcs[index - 1].end == current.start
+
+  // The only move is a first one, to a start that isn't joined.
+  claim is_joined or (result.first() is some(:move(to)) and identical(to, current.start))
+  claim every at in 0..result.size { (result[at] is :move(_)) == (at == 0 and not is_joined) }
+
+  // The pen is left at this arc's end, so the next one is never drawn from the wrong place.
+  // `identical` allows for NaN, and `==` for a point whose ends differ in the sign of a zero.
+  claim match result.last() {
+    some(command) => identical(target(command), current.end) or target(command) == current.end
+    none => index > 0 and arcs[index - 1].end == current.end
+  }
+
   strokes: List<Command> = match arcs[index].to_endpoints() {
     :single(whole) => [:arc(whole)]
     :halves(first, second) => [:arc(first), :arc(second)]
@@ -37,6 +55,13 @@ fn commands_at(arcs: [Arc], index: Int) -> List<Command> {
 
   start = arcs[index].start
   if index > 0 and arcs[index - 1].end == start { strokes } else { [Command.move(start)] + strokes }
+}
+
+spec fn target(command: Command) -> Point {
+  match command {
+    :move(to) | :line(to) => to
+    :arc(form) => form.end
+  }
 }
 
 fn command_text(command: Command, places: Decimals) -> Text {
