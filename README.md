@@ -1,6 +1,6 @@
 # conics
 
-A Stet package for ellipses and other conics. It classifies equations exactly, and converts among an equation, a center with two axes, five points and SVG's endpoint form. It carries ellipses and arcs through affine transforms, and finds their bounds, tangents, nearest points and intersections. It measures along arcs, reverses them and cuts them. Each degenerate outcome is a case of its own.
+A Stet package for ellipses and other conics. It classifies equations exactly, and converts among an equation, a center with two axes, five points and SVG's endpoint form. It carries ellipses and arcs through affine transforms, and finds their bounds, tangents, nearest points and intersections. It measures along arcs, reverses them, cuts them and writes them as SVG paths. Each degenerate outcome is a case of its own.
 
 Add it to a project with `stet add PATH/TO/THIS/FOLDER geometry/conics`.
 
@@ -29,7 +29,7 @@ demo/main.stet is a longer tour.
 A distance runs along an arc from its start. Cutting gives the pieces in order, and each starts exactly where the last one ended.
 
 ```stet
-import geometry/conics { Arc, Ellipse, point }
+import geometry/conics { Arc, Ellipse, point, svg_path }
 import math { pi }
 
 // Each dash and each gap is `step` long.
@@ -53,8 +53,17 @@ fn main() {
   right = Arc(Ellipse.circle(point(6, 0), 5), 0, pi)
   (rise, fall) = trimmed(left, right)
   Console.print("they join exactly: {rise.end == fall.start}")  // they join exactly: true
+  Console.print(svg_path([rise, fall], 2))  // M 5 0 A 5 5 0 0 1 3 4 A 5 5 0 0 1 1 0
 }
 ```
+
+## SVG paths
+`svg_path(arcs, decimals)` gives the text of a path that draws the arcs in order, with 0 to 12 decimals. An empty list gives empty text.
+- An arc begins with `M x y`, unless it starts exactly where the one before it ended.
+- The rest is its endpoint form: `A rx ry rotation large sweep x y` for a `single` or each of its `halves`, `L x y` for each point of a `flat` path after the first, and nothing for a `point`. The rotation is in degrees, at least 0 and below 180.
+- Each number is rounded from the exact value that it holds, with ties going away from zero. It has no exponent and no trailing zeros after the point, and zero has no sign. Arcs that join exactly still join, even in separate texts.
+
+**Rounding can change an arc's shape by far more than its last decimal,** since whatever draws the path finds the center again from the rounded numbers. An arc near half a turn can shift, and a nearly closed one can swing round, or vanish if its ends round to one point. A radius that rounds to 0 draws a straight line. Ask for more decimals, or first cut such an arc into shorter pieces.
 
 ## The calls
 Angles are in radians, and grow from the x axis toward the y axis. The point at angle t on an ellipse is (radius_x cos t, radius_y sin t) in its own axes.
@@ -75,6 +84,7 @@ Angles are in radians, and grow from the x axis toward the y axis. The point at 
 | `arc.distance_along(point)` | The distance along to the nearest point, or the least if there's a choice |
 | `arc.reversed()` | The same curve, run the other way |
 | `arc.cut_at(distances)` | A list of pieces. The distances may be in any order |
+| `svg_path(arcs, decimals)` | The text of an SVG path |
 | `Transform.translate`, `stretch`, `shear`, `rotate` | A transform, which has `then` and `apply` |
 
 | Call | On an ellipse | On an arc |
@@ -114,9 +124,9 @@ Angles are in radians, and grow from the x axis toward the y axis. The point at 
 - A piece or a reverse has a newly rounded start angle, so lengths agree with the original's to the tolerance, and not to 1e-13 of themselves.
 - A meeting can be about a tolerance off the curve. A piece that ends there allows for that in its own tolerance.
 
-**Bad numbers fail with a `Problem`.** That covers NaN, infinities, coordinates beyond 1e150 and radii below 1e-150, past which squares soon leave a float's range. A distance that's more than the tolerance past an end of its arc fails with `past_an_end`. These are a caller's mistakes, and panic: giving `through` other than five points, and giving `point_at` or `tangent_at` a fraction outside 0 to 1 or an angle that isn't finite.
+**Bad numbers fail with a `Problem`.** That covers NaN, infinities, coordinates beyond 1e150 and radii below 1e-150, past which squares soon leave a float's range. A distance that's more than the tolerance past an end of its arc fails with `past_an_end`, and a count of decimals outside 0 to 12 with `decimals_out_of_range`. These are a caller's mistakes, and panic: giving `through` other than five points, and giving `point_at` or `tangent_at` a fraction outside 0 to 1 or an angle that isn't finite.
 
-In bench/main.stet, a nearest point took about 1 µs, intersecting two ellipses 4 µs, two arcs 8 µs, and the exact conic through five points 20 µs. A length took under 1 µs, and a point at a distance 2 µs, so ten thousand cuts take about 20 ms.
+In bench/main.stet, a nearest point took about 1 µs, intersecting two ellipses 4 µs, two arcs 8 µs, and the exact conic through five points 20 µs. A length took under 1 µs, and a point at a distance 2 µs, so ten thousand cuts take about 20 ms. Writing an arc as SVG took about 1 µs.
 
 ## What's proved
 The proofs are about calls that return an answer. Except where a rule says so, it's only tested that a call accepts good input and refuses bad.
@@ -130,6 +140,7 @@ The proofs are about calls that return an answer. Except where a rule says so, i
 - **Distances.** `point_at_distance` and `cut_at` accept just the finite distances from zero to `length()`, give or take the arc's tolerance. The point at zero or less is exactly the start. Otherwise, at the length or more, it's exactly the end. The length, the tolerance and the points between are only tested.
 - **Reversing.** A reverse has the same ellipse, the opposite sweep and exactly swapped ends. Its start angle is only tested.
 - **Cutting.** Pieces are on the same ellipse, and each starts exactly where the last ended. An arc's run from its exact start to its exact end, and an ellipse's close up exactly. Which cuts are made and where is only tested. So are the pieces' angles, and with them that they keep the direction, trace the curve once and add up to its length.
+- **SVG paths.** `svg_path` accepts just 0 to 12 decimals, and arcs whose ends are finite. An arc's commands begin with a move to its exact start, just when it doesn't start where the one before it ended. They hold no other move, and leave the pen at its exact end. The rest of what they hold is only tested. So is turning them into text, and with it the rounding and that the path is valid SVG.
 - **Ranges.** Every `Ellipse`, however it was made, has a finite rotation, and a center and radii within the range above. `Ellipse(…)` accepts all such numbers, unless the center's larger coordinate plus the major radius is beyond 1e150. `Arc(…)` accepts just a finite angle with a sweep of up to one turn.
 
 The first three rules are about integers. `from_floats` and `through` first turn their floats into integers, and that step is only tested.
@@ -144,6 +155,7 @@ Every other position and size: an equation's shape, an ellipse's equation, trans
 - Endpoint arcs that sweep from 1e-60 to 1 are compared with the true arcs that they were made from, and so are their gaps. The limit of 5e-7 is tried from both sides.
 - Lengths are compared with 700-digit values. They and the points at distances are also compared with the model's slow integration, at all those sizes.
 - Arcs and ellipses of those sizes are cut by lines and arcs that are built to meet them, and arcs at clusters of distances. The joints are compared with what intersecting reports, and the pieces' angles and lengths with the whole curve's.
+- SVG paths of those sizes are compared word by word with a model that rounds with big integers, tests/svg_model.tests. So are numbers at a tie and on either side of one. No test draws a path.
 - The tolerances of ellipses and lines, and the "eight roundings" of NOTES.md, are tried from just inside and just outside.
 - Floats from the ends of their range have to give a finite answer or a failure. It isn't proved that no call panics.
 

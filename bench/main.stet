@@ -1,6 +1,6 @@
 // Times each of the main calls on random ellipses, most of which overlap.
 
-import conics { Arc, Ellipse, Equation, Transform, point }
+import conics { Arc, Ellipse, Equation, Transform, point, svg_path }
 import random
 
 const rounds = 20_000
@@ -48,6 +48,7 @@ fn main() {
     ellipses,
     (one, other) => Arc(one, 1, 4).cut_by_arc(Arc(other, 0, 4)).size > 1,
   )
+  measure("SVG path", ellipses, (one, _) => svg_path([Arc(one, 1, 4)], 3).size > 50)
   measure(
     "to an equation and back",
     ellipses,

@@ -1,6 +1,6 @@
 // README.md's examples of dashing and trimming.
 
-import conics { Arc }
+import conics { Arc, svg_path }
 import ./figures { arch, dome }
 import ./pieces { has_lengths }
 import ./samples { is_at }
@@ -29,4 +29,6 @@ test "trimmed domes make a pointed arch" {
   (rise, fall) = trimmed(dome(), dome(6))
   expect rise.start == dome().start and rise.end == fall.start and fall.end == dome(6).end
   expect is_at(rise.end, 3, 4)
+  expect svg_path([rise, fall], 2) == "M 5 0 A 5 5 0 0 1 3 4 A 5 5 0 0 1 1 0"
+  expect svg_path([fall, rise], 2) == "M 3 4 A 5 5 0 0 1 1 0 M 5 0 A 5 5 0 0 1 3 4"
 }
