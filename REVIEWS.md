@@ -28,3 +28,31 @@ Each of these follows from a choice that the spec leaves open, and gives no warn
 - **`Bounds.contains` allows for no rounding.** Where a line touches an ellipse along the top of its bounds, the point was a rounding outside them one time in five. Padding the bounds would cost round ellipses their exact sides.
 - **A point very near the ellipse doesn't see an end's tangent.** If it's within the tolerance of the outline but beyond the arc's end, it gets no tangent, even if it's on that end's. On a unit circle that's up to 4e-7 from the end, and beside a thin ellipse much farther. Giving it one would give a tangent to points of the ellipse that aren't on the arc.
 - **Thin ellipses that nearly coincide can meet only once.** `Ellipse(origin, 8.47136e-12, 1.138854)` and one that's 1e-6 shorter touch along both sides, but that's one meeting, since the shorter one's tip is within the tolerance too. NOTES.md gives the rule.
+
+## 2027-01-08, of 92eadb1
+
+### What was tried
+This looked at what's new since the last review, through a caller that isn't committed. The code for equations was only read.
+- Over 300,000 pairs of arcs were cut by each other, and most by lines and as whole ellipses too. They met on a grid, crossed, grazed, shared ends or nearly coincided, from circles to needles 1e-22 wide. Some were first fitted, transformed or moved in from far away. Joints were compared with `intersect`, lengths added up, and pieces cut again.
+- 4,700 lengths and cuts at a distance were judged in 130-digit arithmetic. The worst length was off by 5e-15 of itself. 150,000 points went through `distance_along` and back.
+- 200,000 tries at a path, many with numbers at a tie, were compared with exact decimal rounding. A few paths were read back through `fit`, and none was drawn by a renderer.
+- 40,000 pairs with numbers from 5e-324 to 1e150, and a million cuts (6 s, with printing the pieces).
+- The gaps that the claims leave. None ties an arc's stored ends to its ellipse and angles, and that's where both bugs are.
+
+Nothing panicked, and no bug showed in lengths, cutting or a path's numbers.
+
+### Bugs, worst first
+Both need a very thin ellipse.
+
+1. **A thin arc that was moved in from far away has the wrong endpoint form.** Move `Arc(Ellipse(origin, 1, 2e-10, 1.4), 0.4, 6)` by (1e6, 0), and move the result back. It still runs from y = -0.985 to 0.985. `to_endpoints` gives a `single`, which `fit` places from y = 0.344 to 2.315. So it moved by 1.35 times its major radius, with no report. Without the two moves it comes back to within 4e-16.
+   - NOTES.md's rule 3 asks for the same curve, or a result that says how it's degenerate. README.md allows an arc that's just too wide to be `flat` a twentieth of its major radius near a whole turn, and a thousandth at a quarter turn.
+   - `Arc(Ellipse(origin, 1, 2e-10, 1.2), 2.2, 1.5)`, about a quarter turn, grows a spike of 0.26 after the same moves, and its length goes from 0.56 to 1.08. Two in five such arcs moved by over 0.002. `Arc(Ellipse(origin, 1, 3e-12, 1.4), -0.6, 1.5)` only has to go to (1e4, 0) and back to move by 0.25.
+   - `svg_path` writes that same form, whatever the decimals.
+2. **A reversed needle's tangent points backward where it ends at a tip.** `Arc(Ellipse(point(0, 1), 1, 1e-20), pi, 1.1).reversed()` runs left, from x = -0.45 to -1. The original starts there heading (0, -1), so by rule 13 the reverse ends heading (0, 1). Even (-1, 0), which it has at the fraction 0.999, would be the way that it runs. But `tangent_at(1)`, and `tangent_at_distance` of its length, give (1, 0.00001), so an arrowhead there faces the wrong way. 24 of the 62 sweeps from 0.1 to 6.2 did that. So does the same arc of a unit circle, once y is stretched by cos(pi / 2).
+
+### For the owner to decide
+Each of these follows from a rule or an example as it's written, and gives no warning.
+- **Rounding a path can make a thin, tilted ellipse several times longer.** At 2 decimals, `Arc(Ellipse(origin, 500, 0.01, 1), 0, tau)` begins `M 270.15 420.74 A 500 0.01 57.3 0 1 -270.15 -420.74`. SVG's rules enlarge that radius of 500 to 1,744. With radii of 500 and 1, a rotation of 0.5 and no decimals, it becomes 1,545. README.md's warning doesn't name this, and its advice to cut the arc doesn't mend it: in eight pieces, each path still strays by over 400. This bears on NOTES.md's open question, whose two examples are as it says.
+- **A plain circle's path can be off by 200 times its rounding.** At 2 decimals, one turn from angle 0.6 round a radius of 100 is two halves that each miss the circle by 1.03. README.md warns of this for half a turn, but a user may not see that it covers whole circles.
+- **README.md's `trimmed` goes wrong where one arc ends on the other.** Give it `left`, and the first piece of `right.cut_by_arc(left)`. `intersect` reports one crossing, but the whole second arc is kept, and the pair doesn't join: `M 5 0 A 5 5 0 0 1 3 4 M 11 0 A 5 5 0 0 1 3 4`. Users will copy that example.
+- **An arc that's shorter than its tolerance can't be cut or measured along.** The ticket's `Arc(Ellipse.circle(origin, 1e16), 1, -1e-14)` is 100 long, with a tolerance of 1,000. Cuts at 25, 50 and 75 give one piece, a distance of 900 is accepted, and `distance_along` its own end is 0.
