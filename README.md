@@ -129,21 +129,26 @@ Angles are in radians, and grow from the x axis toward the y axis. The point at 
 In bench/main.stet, a nearest point took about 1 µs, intersecting two ellipses 4 µs, two arcs 8 µs, and the exact conic through five points 20 µs. A length took under 1 µs, and a point at a distance 2 µs, so ten thousand cuts take about 20 ms. Writing an arc as SVG took about 1 µs.
 
 ## What's proved
-The proofs are about calls that return an answer. Except where a rule says so, it's only tested that a call accepts good input and refuses bad.
-- **Kinds.** For integer coefficients of any size, `kind` agrees with the textbook's table of invariants, and `shape` gives the same case. An equation that's called imaginary or a contradiction has no rational solution, and one that's called a point has at most one.
+Three gaps apply throughout:
+- The proofs are about calls that return an answer. Except where a rule says so, it's only tested that a call accepts good input and refuses bad.
+- An arc stores its `start` and `end` apart from its ellipse and angles. The rules about ends are about those two points. It's only tested that the curve reaches them, and that it takes the right course between them.
+- Where a rule names an arc's length or tolerance, it means the number that the package works out. It's only tested that this number is right.
+
+These are proved about equations with integer coefficients. `from_floats` and `through` first turn their floats into integers, and that step is only tested.
+- **Kinds.** For coefficients of any size, `kind` agrees with the textbook's table of invariants, and `shape` gives the same case. An equation that's called imaginary or a contradiction has no rational solution, and one that's called a point has at most one.
 - **Multiples.** Multiplying an equation through by a nonzero integer or fraction gives an equal `Equation`.
 - **Five points.** A `unique` equation isn't 0 = 0, and all five points solve it. That you get `unique` whenever you should is only tested.
-- **Meetings.** `meets` holds one to four points, and a line gives at most two. Only the count is proved. Whether two curves meet at all, and where, is only tested.
-- **Fitting an arc.** An arc from `fit` has the given `start` and `end`. `fits` keeps the size of both radii, and `enlarged` multiplies both by the factor that it reports, which is above 1. `straightened`, `segment` and `point` have the given ends too, and a large arc is never `straightened`. It's only tested that the curve reaches those ends, that it follows the rotation and flags, and that the factor is just enough. So are the gap and the limit of 5e-7.
-- **Endpoint form.** `to_endpoints` keeps the arc's ends. A `single` or `halves` also keeps its radii, rotation and direction. A `single` is large just when the arc is over half a turn, and `halves` join each other. A `flat` path has two to four points. Any answer but `point` is `flat` just when the minor radius is at most the arc's own tolerance. That tolerance, the choice among the other forms, where the halves join, and a path's tips are only tested.
-- **Transforms.** An image is a segment or a point just when the transform `is_flat`. Otherwise an arc's new ends are exactly what `apply` makes of the old ones, so joined arcs stay joined. `apply` and `is_flat` themselves are only tested.
-- **Distances.** `point_at_distance` and `cut_at` accept just the finite distances from zero to `length()`, give or take the arc's tolerance. The point at zero or less is exactly the start. Otherwise, at the length or more, it's exactly the end. The length, the tolerance and the points between are only tested.
-- **Reversing.** A reverse has the same ellipse, the opposite sweep and exactly swapped ends. Its start angle is only tested.
-- **Cutting.** Pieces are on the same ellipse, and each starts exactly where the last ended. An arc's run from its exact start to its exact end, and an ellipse's close up exactly. Which cuts are made and where is only tested. So are the pieces' angles, and with them that they keep the direction, trace the curve once and add up to its length.
-- **SVG paths.** `svg_path` accepts just 0 to 12 decimals, and arcs whose ends are finite. An arc's commands begin with a move to its exact start, just when it doesn't start where the one before it ended. They hold no other move, and leave the pen at its exact end. The rest of what they hold is only tested. So is turning them into text, and with it the rounding and that the path is valid SVG.
-- **Ranges.** Every `Ellipse`, however it was made, has a finite rotation, and a center and radii within the range above. `Ellipse(…)` accepts all such numbers, unless the center's larger coordinate plus the major radius is beyond 1e150. `Arc(…)` accepts just a finite angle with a sweep of up to one turn.
 
-The first three rules are about integers. `from_floats` and `through` first turn their floats into integers, and that step is only tested.
+These are proved about ellipses and arcs:
+- **Meetings.** `meets` holds one to four points, and a line gives at most two. Only the count is proved. Whether two curves meet at all, and where, is only tested.
+- **Fitting an arc.** Every answer from `fit` has the given `start` and `end`. `fits` keeps the size of both radii, and `enlarged` multiplies both by the factor that it reports, which is above 1. An arc with `is_large` is never `straightened`. It's only tested that the arc follows the rotation and flags, that the factor is no larger than it needs to be, and that `straightened` comes at the right sweeps and has the right gap.
+- **Endpoint form.** `to_endpoints` keeps the arc's ends. A `single` or `halves` also keeps its radii, rotation and direction. A `single` is large exactly when the arc is over half a turn, and `halves` join each other. A `flat` path has two to four points. Unless the answer is `point`, it's `flat` exactly when the minor radius is at most the arc's tolerance. It isn't proved that the form draws the same curve: the choice among the other forms, where the halves join and a flat path's tips are only tested.
+- **Transforms.** An image is a segment or a point exactly when the transform `is_flat`. Otherwise an arc's new ends are exactly what `apply` makes of the old ones, so joined arcs stay joined. `apply` and `is_flat` themselves are only tested.
+- **Distances.** `point_at_distance` and `cut_at` accept every finite distance from zero to the arc's length, give or take its tolerance, and refuse any other. The point at zero or less is exactly the start. Any other point at the length or more is exactly the end. The points between are only tested.
+- **Reversing.** A reverse has the same ellipse, the opposite sweep and exactly swapped ends. Its start angle and its tangents are only tested.
+- **Cutting.** Pieces are on the same ellipse, and each starts exactly where the last ended. An arc's pieces run from its exact start to its exact end, and an ellipse's close up exactly. It's only tested that the right cuts are made, and that the pieces keep the direction, trace the curve once and add up to its length.
+- **SVG paths.** `svg_path` succeeds exactly when it's given 0 to 12 decimals and arcs whose ends are finite. Nothing is proved about the text: it's only tested that it has every arc in order, is rounded correctly and is valid SVG. The commands for one arc, before they're written as text, are proved to finish at its exact end. If it starts where the arc before it ended, they have no move. Otherwise they begin with their only move, to its exact start.
+- **Ranges.** Every `Ellipse`, however it was made, has a finite rotation and radii of at least 1e-150. Its major radius plus the size of its center's larger coordinate is at most 1e150. `Ellipse(…)` accepts all such numbers. `Arc(…)` accepts any finite angle with a sweep of up to one turn either way, and nothing else.
 
 ## What's only tested
 Every other position and size: an equation's shape, an ellipse's equation, transforms, bounds, tangents, nearest points, intersections, their order along a line, overlaps, lengths, distances along and cuts.
