@@ -56,3 +56,28 @@ Each of these follows from a rule or an example as it's written, and gives no wa
 - **A plain circle's path can be off by 200 times its rounding.** At 2 decimals, one turn from angle 0.6 round a radius of 100 is two halves that each miss the circle by 1.03. README.md warns of this for half a turn, but a user may not see that it covers whole circles.
 - **README.md's `trimmed` goes wrong where one arc ends on the other.** Give it `left`, and the first piece of `right.cut_by_arc(left)`. `intersect` reports one crossing, but the whole second arc is kept, and the pair doesn't join: `M 5 0 A 5 5 0 0 1 3 4 M 11 0 A 5 5 0 0 1 3 4`. Users will copy that example.
 - **An arc that's shorter than its tolerance can't be cut or measured along.** The ticket's `Arc(Ellipse.circle(origin, 1e16), 1, -1e-14)` is 100 long, with a tolerance of 1,000. Cuts at 25, 50 and 75 give one piece, a distance of 900 is accepted, and `distance_along` its own end is 0.
+
+## 2027-01-08, of 74f4a01
+
+### What was tried
+The code is as it was at the last review, so that one's two bugs still stand. This looked where it didn't, through a caller that isn't committed.
+- Every equation with coefficients from -3 to 3, and 30,000 that were nearly degenerate or at the ends of an Int's range. Their text was read back, and their shapes, foci, asymptotes and directrices were judged in 60 digits or more. So were those of 30,000 sets of five points, many with repeats or points in line, which were also shuffled. The 93 shapes that were refused weren't judged.
+- 30,000 pairs of ellipses, one up to 1e10 times the other's size, were compared with an exact count of crossings, and with the true one of `apart`, `inside` and `surrounds`. Six differed clearly, by giving touches for four crossings at a very thin tip. That was put down to the rule that a stretch is one meeting.
+- 40,000 figures on a grid, full of touches and ties, had to keep their counts of meetings, tangents and nearest points through transforms.
+- 30,000 images of arcs and 30,000 fits were judged in 80 digits, with their bounds. 400 ellipses were moved to and fro up to 2,000 times, and two stopped being the `same`, after about 1,030 moves.
+- 100,000 pairs of arcs of one ellipse were overlapped. Some were fitted from decimal ends, and others had ends from 1e-3 to 1e-16 apart.
+- 60,000 points on an arc's tangents had to see them, heading the way that the arc runs. No claim covers that, and it's where the bugs are. 20,000 ellipses had their `foci` and `angle_of` checked, at angles up to 1e308.
+
+Nothing panicked, and no bug showed in equations, transforms, fitting, bounds or intersections.
+
+### Bugs, worst first
+Both need an ellipse that's thinner than its tolerance, such as a circle that's seen edge on. Take `Arc(Ellipse(point(0, 1), 1, 1e-20), pi, pi)`, which runs right, from (-1, 1) to (1, 1). A minor radius of 1e-14 does the same. So does the lower half of a unit circle, once y is stretched by cos(pi / 2) and it's moved up 5.
+
+1. **The tangent from a point on a needle's arc points backward.** The arc's own middle is (0, 1), where `tangent_at(0.5)` heads (1, 0). `Arc.tangents_from` promises that each direction "is the way that the arc runs", so it should give that line. But `tangents_from(point(0, 1))` heads (-1, 0). That happened at all 5,000 points that were tried on arcs of this side. Unlike the last review's second bug, it needs no tip and no reverse.
+2. **One side of a needle has two tangents where it should have one.** From (2, 1), just one tangent touches the arc, at (0.5, 1), heading (1, 0). That's the answer with a minor radius of 1e-12. But `tangents_from(point(2, 1))` gives two lines, both at (0.5, 1), and the first heads (-1, 0), which the arc never does.
+
+### For the owner to decide
+Neither of the first two breaks a rule as it's written, and neither gives a warning.
+- **The shape through five points of a parabola can miss them by far more than their spread.** Take y = x² at x = -0.4, -0.2, -0.1, 0.3 and 0.6, written as decimals. The equation is exact, but its `shape` is an ellipse with a radius of 2e32, whose `distance_to` those points is 3.7e16. Of the 20,349 ways to choose five tenths from -1 to 1, only 128 gave a parabola. Half of the ellipses missed a point by 0.15 or more, and half of the hyperbolas put the focus (0, 0.25) off by 0.069 or more. README.md says that such a curve is very long, but not that it's of no use near the points.
+- **A flattened arc forgets which way it ran.** After `Transform.stretch(1, 0)`, the quarter circle from (5, 0) to (0, 5) is `segment((0, 0), (5, 0))`, which is from its end to its start. Its reverse gives the very same segment. A `segment` from `fit` runs from start to end, so a caller who draws both alike breaks the path. README.md doesn't say what this segment's two points are.
+- **`Equation.through` accepts a coordinate of 1e200,** though README.md says that those beyond 1e150 fail. It gave a `unique` conic, so perhaps only the words need to change.
