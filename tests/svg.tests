@@ -2,6 +2,7 @@
 
 import conics { Arc, Ellipse, Transform, point, svg_path }
 import math { pi, tau }
+import ./drawing { drawn_by, follows }
 import ./figures { dome, needle }
 import ./samples { out_and_back }
 
@@ -63,11 +64,28 @@ expect written_rotation(-pi / 8.0, 0) == "158"
 expect written_rotation(1e22, 9) == "121.548141052"
 expect written_rotation(-1e308, 9) == "26.961808982"
 
-// NOTES.md asks the owner about these two.
-test "rounding doesn't change which commands draw an arc" {
-  expect svg_path([Arc(dome().ellipse, 0, tau - 1e-4)], 2) == "M 5 0 A 5 5 0 1 1 5 0"
-  thin = Arc(Ellipse(point(0, 0), 1, 0.001), -1, 2.5)
-  expect svg_path([thin], 2) == "M 0.54 0 A 1 0 0 0 1 0.07 0"
+test "a circle that's closed or nearly so is drawn where it is, with only arcs" {
+  (radius, start_angle, sweep, start, end) = each(
+    (5.0, 0.0, tau - 1e-4, "5 0", "5 0"),
+    (100.0, 0.5, 359.99.to_radians(), "87.76 47.94", "87.77 47.93"),
+    (100.0, 0.6, tau, "82.53 56.46", "82.53 56.46"),
+  )
+  arc = Arc(Ellipse.circle(point(0, 0), radius), start_angle, sweep)
+  text = svg_path([arc], 2)
+  expect follows(drawn_by(text), arc, 0.02)
+  expect text.starts_with("M {start} A") and text.ends_with(" {end}")
+  expect text.count("M") == 1 and text.count("L") == 0
+}
+
+test "a thin arc is drawn at its own length" {
+  (radius_x, radius_y, rotation, start_angle, sweep, decimals, limit) = each(
+    (1.0, 0.001, 0.0, -1.0, 2.5, 2, 0.02),
+    (500.0, 0.01, 1.0, 0.0, tau, 2, 0.02),
+    (500.0, 1.0, 0.5, 0.0, tau, 0, 2.0),
+    (100.0, 0.4, 0.0, pi / 2.0, tau, 0, 2.0),
+  )
+  arc = Arc(Ellipse(point(0, 0), radius_x, radius_y, rotation), start_angle, sweep)
+  expect follows(drawn_by(svg_path([arc], decimals)), arc, limit)
 }
 
 expect svg_path([], each(0..=12)) == ""
