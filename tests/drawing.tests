@@ -12,13 +12,15 @@ pub data Curve { center: Point, first: Point, second: Point, sweep: F64 }
 
 fn Curve.at(self, t: F64) -> Point { @center + @first * t.cos() + @second * t.sin() }
 
-// They're in order, and include each tip, however sharp.
+// They're in order. Some are spaced by angle and some by heading, so that no sharp tip is missed.
 fn Curve.samples(self) -> List<Point> {
-  (first, second) = (@first, @second)
-  tip = (2.0 * first.dot(second)).atan2(first.dot(first) - second.dot(second)).floor_mod(tau) / 2.0
-  tips = [tip, tip + pi].filter(t => t < @sweep)
-  even = List.filled_by(49, index => @sweep * F64(index) / 48.0)
-  (even + tips).sorted_by(t => t).map(t => @at(t))
+  by_angle = List.filled_by(49, index => @sweep * F64(index) / 48.0)
+  by_heading = List.filled_by(48, index => {
+    normal = point((tau * F64(index) / 48.0).cos(), (tau * F64(index) / 48.0).sin())
+    normal.dot(@second).atan2(normal.dot(@first)).floor_mod(tau)
+  })
+
+  (by_angle + by_heading.filter(t => t < @sweep)).sorted_by(t => t).map(t => @at(t))
 }
 
 pub fn straight(from: Point, to: Point) -> Curve {

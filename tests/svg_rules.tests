@@ -1,8 +1,12 @@
 // The rules of SVG paths, on generated arcs and numbers.
 
 import conics { Arc, Ellipse, Point, point, svg_path }
-import random
-import ./samples { any_sign, any_used_arc, power_of_ten }
+import math { pi, tau }
+import random { Rng }
+import ./drawing { drawn_by, follows, limit_for }
+import ./samples {
+  any_angle, any_point, any_sign, any_sized_arc, any_used_arc, out_and_back, power_of_ten,
+}
 import ./svg_model { is_path_of, rounded }
 
 fn rounded_pair(place: Point, decimals: Int) -> Text {
@@ -51,4 +55,29 @@ test "an arc's pieces join in one text, and in separate ones" (seed: u64) {
   }
 
   expect pen == rounded_pair(arc.end, decimals)
+}
+
+// Rounding does the most harm to an ellipse that's from a step to some thousands wide, and near
+// half a turn or a whole one.
+fn any_fragile_arc(edit rng: Rng, decimals: Int) -> Arc {
+  length = power_of_ten(edit rng, [-1.0 - F64(decimals), 2.0][rng.below(2)], 5)
+  step = max(1.0, length / 1000.0) / F64(10.pow(decimals))
+  width = min(length, step * power_of_ten(edit rng, -1, [2.0, 4.0, 16.0][rng.below(3)]))
+  (radius_x, radius_y) = if rng.below(2) == 0 { (length, width) } else { (width, length) }
+  ellipse = Ellipse(any_point(edit rng) * length, radius_x, radius_y, any_angle(edit rng))
+  Arc { start_angle, sweep, .. } = any_sized_arc(edit rng)
+  arc = Arc(ellipse, start_angle, [sweep, sweep, pi, tau][rng.below(4)] * any_sign(edit rng))
+  if rng.below(4) == 0 { out_and_back(arc, width * power_of_ten(edit rng, 10, 16)) } else { arc }
+}
+
+test "a path draws its arc once and in its own direction, to within two steps" (seed: u64) {
+  var rng = random.new(seed)
+  for _ in 0..3 {
+    decimals = rng.below(13)
+    for arc in [any_used_arc(edit rng), any_fragile_arc(edit rng, decimals)] {
+      text = svg_path([arc], decimals)
+      expect follows(drawn_by(text), arc, limit_for(arc, decimals))
+      expect is_path_of(text, [arc], decimals)
+    }
+  }
 }
