@@ -1,9 +1,7 @@
 # Notes
 
 ## Open questions about the spec
-- **Should a path allow for what rounding does to an arc's shape?** Today its commands are just its endpoint form's, whatever the decimals, as the ticket asks. So rule 3 is taken to cover that form, and not the rounded text, which can draw something quite different. At 2 decimals:
-  - A circle of radius 5 that's 0.0001 radians short of closing is `M 5 0 A 5 5 0 1 1 5 0`, which SVG draws as nothing. Writing it as two halves would keep it.
-  - The arc with radii of 1 and 0.001, from angle -1 with a sweep of 2.5, is `M 0.54 0 A 1 0 0 0 1 0.07 0`. SVG draws a straight line, which misses the tip at (1, 0). Writing it as a flat path would keep that.
+None.
 
 ## Rules that must always hold
 1. An equation with integer coefficients is never given the wrong kind, however large they are.
@@ -21,6 +19,7 @@
 13. A reverse is the same curve with its ends swapped exactly. Pieces and reverses are ordinary arcs, and all these rules hold for them.
 14. A path's text is always valid SVG, and no number in it has more decimals than were asked for.
 15. Each arc of a path is written from its own start to its own end, both rounded in the same way. So arcs that join exactly still join, even in separate texts.
+16. What a path draws is its arcs, each once and in its own direction, to within two steps plus twice the arc's tolerance.
 
 ## Other rules that a user would notice
 - Curves in floats touch, or coincide, if they're within the tolerance. Equations are exact, and get no such allowance.
@@ -54,4 +53,6 @@
 - Where two arcs each have an end in the same meeting, each is met at its own end, and neither is cut there.
 - On a whole ellipse, a cut that's within the tolerance before angle 0 counts as the first. The first cut then stands for both ends when slivers are dropped.
 - A path's rotation is turned into degrees as a float, brought to between 0 and 180, and then rounded. So -22.5 degrees is 158 with no decimals, and the twelfth decimal can be off by one. A circle's rotation is written too.
+- A path's text is judged by the exact value of its decimals. A renderer that works in floats adds its own error, which is largest where a kept endpoint form is half a turn.
+- An endpoint form is kept if it measures within one step plus the arc's tolerance. It also has to draw the arc in order, so halves that make a thin ellipse's shape but swap its tips aren't kept.
 - A path with an end that isn't finite fails with `not_finite`. An arc can only get one from a long chain of transforms that magnifies its rounding.

@@ -60,10 +60,12 @@ fn main() {
 ## SVG paths
 `svg_path(arcs, decimals)` gives the text of a path that draws the arcs in order, with 0 to 12 decimals. An empty list gives empty text.
 - An arc begins with `M x y`, unless it starts exactly where the one before it ended.
-- The rest is its endpoint form: `A rx ry rotation large sweep x y` for a `single` or each of its `halves`, `L x y` for each point of a `flat` path after the first, and nothing for a `point`. The rotation is in degrees, at least 0 and below 180.
+- The rest is usually its endpoint form: `A rx ry rotation large sweep x y` for a `single` or each of its `halves`, `L x y` for each point of a `flat` path after the first, and nothing for a `point`. The rotation is in degrees, at least 0 and below 180.
 - Each number is rounded from the exact value that it holds, with ties going away from zero. It has no exponent and no trailing zeros after the point, and zero has no sign. Arcs that join exactly still join, even in separate texts.
 
-**Rounding can change an arc's shape by far more than its last decimal,** since whatever draws the path finds the center again from the rounded numbers. An arc near half a turn can shift, and a nearly closed one can swing round, or vanish if its ends round to one point. A radius that rounds to 0 draws a straight line. Ask for more decimals, or first cut such an arc into shorter pieces.
+**A path allows for its rounding.** Read by SVG's rules, an arc's text and the arc each stay within two steps of the other, plus twice the arc's tolerance. A step is one unit of the last decimal, times a thousandth of the major radius if that's above 1,000.
+
+Rounding can move an endpoint form much farther than that, above all near half a turn or a whole one, and on a thin ellipse. The form is kept if its text is within one step. Otherwise the arc may be written in up to 32 pieces, each an `A` or an `L`. A whole circle then usually takes four.
 
 ## The calls
 Angles are in radians, and grow from the x axis toward the y axis. The point at angle t on an ellipse is (radius_x cos t, radius_y sin t) in its own axes.
@@ -126,7 +128,7 @@ Angles are in radians, and grow from the x axis toward the y axis. The point at 
 
 **Bad numbers fail with a `Problem`.** That covers NaN, infinities, coordinates beyond 1e150 and radii below 1e-150, past which squares soon leave a float's range. A distance that's more than the tolerance past an end of its arc fails with `past_an_end`, and a count of decimals outside 0 to 12 with `decimals_out_of_range`. These are a caller's mistakes, and panic: giving `through` other than five points, and giving `point_at` or `tangent_at` a fraction outside 0 to 1 or an angle that isn't finite.
 
-In bench/main.stet, a nearest point took about 1 µs, intersecting two ellipses 4 µs, two arcs 8 µs, and the exact conic through five points 20 µs. A length took under 1 µs, and a point at a distance 2 µs, so ten thousand cuts take about 20 ms. Writing an arc as SVG took about 1 µs.
+In bench/main.stet, a nearest point took about 1 µs, intersecting two ellipses 4 µs, two arcs 8 µs, and the exact conic through five points 20 µs. A length took under 1 µs, and a point at a distance 2 µs, so ten thousand cuts take about 20 ms. Writing an arc as SVG took about 8 µs, and less if it needed no pieces.
 
 ## What's proved
 Three gaps apply throughout:
@@ -147,7 +149,7 @@ These are proved about ellipses and arcs:
 - **Distances.** `point_at_distance` and `cut_at` accept every finite distance from zero to the arc's length, give or take its tolerance, and refuse any other. The point at zero or less is exactly the start. Any other point at the length or more is exactly the end. The points between are only tested.
 - **Reversing.** A reverse has the same ellipse, the opposite sweep and exactly swapped ends. Its start angle and its tangents are only tested.
 - **Cutting.** Pieces are on the same ellipse, and each starts exactly where the last ended. An arc's pieces run from its exact start to its exact end, and an ellipse's close up exactly. It's only tested that the right cuts are made, and that the pieces keep the direction, trace the curve once and add up to its length.
-- **SVG paths.** `svg_path` succeeds exactly when it's given 0 to 12 decimals and arcs whose ends are finite. Nothing is proved about the text: it's only tested that it has every arc in order, is rounded correctly and is valid SVG. The commands for one arc, before they're written as text, are proved to finish at its exact end. If it starts where the arc before it ended, they have no move. Otherwise they begin with their only move, to its exact start.
+- **SVG paths.** `svg_path` succeeds exactly when it's given 0 to 12 decimals and arcs whose ends are finite. Nothing is proved about the text: it's only tested that it has every arc in order, is rounded correctly, is valid SVG and draws the arcs. The commands for one arc, before they're written as text, are proved to have at most 32 that draw, and to finish at its exact end. If it starts where the arc before it ended, they have no move. Otherwise they begin with their only move, to its exact start.
 - **Ranges.** Every `Ellipse`, however it was made, has a finite rotation and radii of at least 1e-150. Its major radius plus the size of its center's larger coordinate is at most 1e150. `Ellipse(…)` accepts all such numbers. `Arc(…)` accepts any finite angle with a sweep of up to one turn either way, and nothing else.
 
 ## What's only tested
@@ -160,7 +162,7 @@ Every other position and size: an equation's shape, an ellipse's equation, trans
 - Endpoint arcs that sweep from 1e-60 to 1 are compared with the true arcs that they were made from, and so are their gaps. The limit of 5e-7 is tried from both sides.
 - Lengths are compared with 700-digit values. They and the points at distances are also compared with the model's slow integration, at all those sizes.
 - Arcs and ellipses of those sizes are cut by lines and arcs that are built to meet them, and arcs at clusters of distances. The joints are compared with what intersecting reports, and the pieces' angles and lengths with the whole curve's.
-- SVG paths of those sizes are compared word by word with a model that rounds with big integers, tests/svg_model.tests. So are numbers at a tie and on either side of one. No test draws a path.
+- SVG paths of those sizes are compared word by word with a model that rounds with big integers, tests/svg_model.tests. So are numbers at a tie and on either side of one. Paths are also read back by SVG's rules, with big integers, and samples of the drawing and of the arc have to follow each other in order. No test uses a real renderer.
 - The tolerances of ellipses and lines, and the "eight roundings" of NOTES.md, are tried from just inside and just outside.
 - Floats from the ends of their range have to give a finite answer or a failure. It isn't proved that no call panics.
 

@@ -76,7 +76,7 @@ pub fn Arc.bounds(self) -> Bounds {
 
 // An arc that was moved in from far away keeps the rounding errors that it had there, so its ends
 // can be farther from its ellipse than that would allow.
-fn Arc.tolerance(self) -> F64 {
+internal fn Arc.tolerance(self) -> F64 {
   start_error = plane.norm(@ellipse.point_at(@start_angle) - @start)
   end_error = plane.norm(@ellipse.point_at(@angle_at(1)) - @end)
   max(@ellipse.tolerance(), 4.0 * max(start_error, end_error))

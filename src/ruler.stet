@@ -5,6 +5,7 @@
 
 import math { pi }
 import ./plane { Point }
+import ./wide { pi_remainder }
 
 // Measures from one angle, in one direction.
 pub type Ruler {
@@ -13,9 +14,6 @@ pub type Ruler {
   behind: F64,   // The length from that tip to the start, with the same sign.
   quarter: F64,  // A quarter of the perimeter.
 }
-
-// How far the float `pi` falls short of the true number.
-const pi_remainder = 1.2246467991473532e-16
 
 // The angle is from -pi to pi. `turn` is 1 to measure the way that it grows, or else -1.
 pub fn Ruler.new(axes: Point, start_angle: F64, turn: F64) -> Ruler {

@@ -1,7 +1,13 @@
 // Writes arcs as the text of an SVG path.
 
-import ./arc { Arc, EndpointArc }
-import ./plane { Point, Problem }
+part svg/reading, svg/strokes
+
+import math { pi }
+import ./arc { Arc, Cut, EndpointArc, Span }
+import ./ellipse { Ellipse }
+import ./hull { Hull }
+import ./plane { Point, Problem, point }
+import ./wide { Wide }
 
 type Decimals = Int where 0 <= it <= 12
 
@@ -19,7 +25,7 @@ pub fn path(arcs: [Arc], decimals: Int) -> Text fails Problem {
 
   var text = ""
   for index in 0..arcs.size {
-    for command in commands_at(arcs, index) {
+    for command in commands_at(arcs, index, places) {
       if not text.is_empty() { text.push(' ') }
       text.add(command_text(command, places))
     }
@@ -29,7 +35,7 @@ pub fn path(arcs: [Arc], decimals: Int) -> Text fails Problem {
 }
 
 // What one of the arcs adds to the path.
-fn commands_at(arcs: [Arc], index: Int) -> List<Command> {
+fn commands_at(arcs: [Arc], index: Int, places: Decimals) -> List<Command> {
   require 0 <= index < arcs.size
 
   spec current = arcs[index]
@@ -46,13 +52,7 @@ fn commands_at(arcs: [Arc], index: Int) -> List<Command> {
     none => index > 0 and arcs[index - 1].end == current.end
   }
 
-  strokes: List<Command> = match arcs[index].to_endpoints() {
-    :single(whole) => [:arc(whole)]
-    :halves(first, second) => [:arc(first), :arc(second)]
-    :flat(points) => points[1..].map(corner => Command.line(corner))
-    :point(_) => []
-  }
-
+  strokes = strokes_for(arcs[index], places)
   start = arcs[index].start
   if index > 0 and arcs[index - 1].end == start { strokes } else { [Command.move(start)] + strokes }
 }
@@ -69,7 +69,7 @@ fn command_text(command: Command, places: Decimals) -> Text {
     :move(to) => "M {pair_text(to, places)}"
     :line(to) => "L {pair_text(to, places)}"
     :arc(form) => {
-      radii = pair_text(plane.point(form.radius_x, form.radius_y), places)
+      radii = pair_text(point(form.radius_x, form.radius_y), places)
       flags = "{flag_text(form.is_large)} {flag_text(form.is_positive)}"
       "A {radii} {rotation_text(form.rotation, places)} {flags} {pair_text(form.end, places)}"
     }
@@ -86,11 +86,12 @@ fn pair_text(pair: Point, places: Decimals) -> Text {
 
 // An ellipse is the same after half a turn, so this is at least 0 and below 180.
 fn rotation_text(radians: F64, places: Decimals) -> Text {
-  // Whole turns come off first, since a huge angle would lose its direction in degrees.
-  degrees = plane.principal_angle(radians).to_degrees().floor_mod(180.0)
-  rounded = number_text(degrees, places)
+  rounded = number_text(degrees(radians), places)
   if rounded == "180" { "0" } else { rounded }
 }
+
+// Whole turns come off first, since a huge angle would lose its direction in degrees.
+fn degrees(radians: F64) -> F64 { plane.principal_angle(radians).to_degrees().floor_mod(180.0) }
 
 // `to_fixed` rounds the float's exact value, with ties going away from zero.
 fn number_text(number: F64, places: Decimals) -> Text {

@@ -2,7 +2,7 @@
 // as big integers, and calls none of the package's geometry.
 
 import big { Integer }
-import conics { Arc, Point, point }
+import conics { Arc, Ellipse, Point, point }
 import math { pi, tau }
 import ./model
 import ./samples { distance }
@@ -130,7 +130,8 @@ fn visits(curves: [Curve], stops: [Point], limit: F64) -> Bool {
       speed = distance(curve.first * t.sin(), curve.second * t.cos())
       size = curve.first.x.hypot(curve.first.y) + curve.second.x.hypot(curve.second.y)
       spare = 2.0 * (gap - 0.999 * limit)
-      t = min(curve.sweep, t + spare / (speed + speed.hypot(size.sqrt() * spare.sqrt())))
+      stride = spare / (speed + speed.hypot(size.sqrt() * spare.sqrt()))
+      t = min(curve.sweep, max(t + stride, t.nextafter(curve.sweep)))
     }
   }
 
@@ -151,4 +152,17 @@ pub fn step(arc: Arc, decimals: Int) -> F64 {
 // As README.md gives it.
 pub fn limit_for(arc: Arc, decimals: Int) -> F64 {
   2.0 * step(arc, decimals) + 2.0 * model.own_tolerance(arc)
+}
+
+test "radii that are too small are enlarged, as a renderer would" {
+  [_, half] = drawn_by("M 270.15 420.74 A 500 0.01 57.3 0 1 -270.15 -420.74") else panic("one arc")
+  expect half.first.length().hypot(half.second.length()).round() == 1744.0
+}
+
+test "a circle isn't followed by half of it, by two laps or by its reverse" {
+  circle = Arc(Ellipse.circle(point(0, 0), 5), 0, tau)
+  expect follows([curve_of(circle)], circle, 1e-12)
+  expect not follows(drawn_by("M 5 0 A 5 5 0 0 1 -5 0"), circle, 1)
+  expect not follows([curve_of(circle), curve_of(circle)], circle, 1)
+  expect not follows([curve_of(circle.reversed())], circle, 1)
 }

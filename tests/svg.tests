@@ -2,7 +2,7 @@
 
 import conics { Arc, Ellipse, Transform, point, svg_path }
 import math { pi, tau }
-import ./drawing { drawn_by, follows }
+import ./drawing { drawn_by, follows, limit_for }
 import ./figures { dome, needle }
 import ./samples { out_and_back }
 
@@ -86,6 +86,26 @@ test "a thin arc is drawn at its own length" {
   )
   arc = Arc(Ellipse(point(0, 0), radius_x, radius_y, rotation), start_angle, sweep)
   expect follows(drawn_by(svg_path([arc], decimals)), arc, limit)
+}
+
+expect svg_path([Arc(dome().ellipse, 0, tau - 1e-4)], 2)
+  == "M 5 0 A 5 5 0 0 1 0 5 A 5 5 0 0 1 -5 0 A 5 5 0 0 1 0 -5 A 5 5 0 0 1 5 0"
+
+test "halves are kept if their decimals make an exact diameter, though floats wouldn't" {
+  arc = Arc(Ellipse.circle(point(0.1, 0.2), 1.3), 12.0.atan2(5), tau)
+  expect svg_path([arc], each(1..=12))
+    == "M 0.6 1.4 A 1.3 1.3 0 0 1 -0.4 -1 A 1.3 1.3 0 0 1 0.6 1.4"
+}
+
+test "the largest circle is drawn where it is" {
+  (arc, decimals) = (Arc(Ellipse.circle(point(0, 0), 1e150), F64(each(0..6)), tau), each(0, 12))
+  expect follows(drawn_by(svg_path([arc], decimals)), arc, limit_for(arc, decimals))
+}
+
+test "an ellipse of any width is drawn where it is, though its rotation is half a degree off" {
+  ellipse = Ellipse(point(0.5, 0.5), 1000, 1.3.powi(each(-4..26)), 30.4999.to_radians())
+  arc = Arc(ellipse, each(0.0, 1.0), tau)
+  expect follows(drawn_by(svg_path([arc], 0)), arc, 2)
 }
 
 expect svg_path([], each(0..=12)) == ""

@@ -79,6 +79,18 @@ fn Arc.cuts_on_each_pass(self, place: Point, tolerance: F64) -> List<Cut> {
   @ellipse.passes(place, tolerance).map(angle => Cut { swept: @sweep_to(angle), point: place })
 }
 
+// The arc's start, each of these angles that it passes, in order, and its end.
+internal fn Arc.cuts_through(self, angles: [F64]) -> List<Cut> {
+  claim 2 <= result.size <= angles.size + 2 and identical(result[result.size - 1].point, @end)
+
+  var passed = angles
+    .map(angle => Cut { swept: @sweep_to(angle), point: @ellipse.point_at(angle) })
+    .filter(cut => 0.0 < cut.swept < @sweep.abs())
+    .sorted_by(cut => cut.swept)
+  passed.dedup_by(cut => cut.swept)
+  [Cut { swept: 0, point: @start }] + passed + [Cut { swept: @sweep.abs(), point: @end }]
+}
+
 // A cut that's asked for, and its distance along the arc.
 data Mark { distance: F64, cut: Cut }
 

@@ -198,7 +198,7 @@ fn Arc.needs_halves(self) -> Bool {
   @start == @end or opening * opening < 0.1 * @tolerance() / @ellipse.minor_radius()
 }
 
-fn Arc.between(self, start: Point, end: Point, is_large: Bool) -> EndpointArc {
+internal fn Arc.between(self, start: Point, end: Point, is_large: Bool) -> EndpointArc {
   Ellipse { radius_x, radius_y, rotation, .. } = @ellipse
   EndpointArc { start, end, radius_x, radius_y, rotation, is_large, is_positive: @sweep >= 0.0 }
 }

@@ -81,10 +81,10 @@ fn Arc.has_length(self, tolerance: F64) -> Bool {
 }
 
 // A point of an arc, and how far the arc has swept to get there.
-data Cut { swept: F64, point: Point }
-data Span { from: Cut, to: Cut }
+internal data Cut { swept: F64, point: Point }
+internal data Span { from: Cut, to: Cut }
 
-fn Arc.piece(self, span: Span) -> Arc {
+internal fn Arc.piece(self, span: Span) -> Arc {
   Arc {
     ..self,
     start_angle: plane.principal_angle(@start_angle + span.from.swept * @turn()),
