@@ -1,8 +1,11 @@
 // The endpoint form of an arc that has kept the rounding from a trip far away.
 
 import conics { Arc, Ellipse, EndpointArc, point, svg_path }
+import math { pi, tau }
+import random { Rng }
 import ./drawing { Curve, curve_of, drawn_by, follows, straight }
-import ./samples { out_and_back }
+import ./model
+import ./samples { any_angle, any_point, any_sign, between, out_and_back, power_of_ten }
 
 fn fitted(form: EndpointArc) -> Curve {
   if form.fit() is :fits(arc) | :enlarged(arc, _) { return curve_of(arc) }
@@ -27,4 +30,33 @@ test "a thin arc that was moved far away and back is drawn where it is" {
   arc = out_and_back(Arc(Ellipse(point(0, 0), 1, width, rotation), start_angle, sweep), far)
   expect follows(after_trip(arc), arc, limit)
   expect follows(drawn_by(svg_path([arc], 2)), arc, 0.02)
+}
+
+// Its own tolerance is more than its ellipse's, and at most `coarsest` of its major radius. It may
+// be of any width, and is often within a few thousand tolerances of having none.
+fn any_moved_arc(edit rng: Rng, size: F64, coarsest: F64) -> Arc {
+  loop {
+    (length, far) = (power_of_ten(edit rng, -100, 100), power_of_ten(edit rng, 2, 16))
+    share = far * F64.epsilon() * power_of_ten(edit rng, -1, [4.0, 14.0][rng.below(2)])
+    width = length * min(1.0, share)
+    (radius_x, radius_y) = if rng.below(2) == 0 { (length, width) } else { (width, length) }
+    ellipse = Ellipse(any_point(edit rng) * length, radius_x, radius_y, any_angle(edit rng))
+    arc = out_and_back(Arc(ellipse, any_angle(edit rng), size * any_sign(edit rng)), far * length)
+    tolerance = model.own_tolerance(arc)
+    if 1.05 * model.tolerance(arc.ellipse) < tolerance <= coarsest * length { return arc }
+  }
+}
+
+test "a moved arc of any width comes back within README.md's limits for thin arcs" (seed: u64) {
+  var rng = random.new(seed)
+  little = power_of_ten(edit rng, -4, 0)
+  for (size, limit) in [
+    (pi / 2.0, 0.001),
+    (pi + little * any_sign(edit rng), 0.2),
+    (tau - little, 0.05),
+    (between(edit rng, 0, tau), 0.2),
+  ] {
+    arc = any_moved_arc(edit rng, size, 1e-6)
+    expect follows(after_trip(arc), arc, limit * arc.ellipse.major_radius())
+  }
 }
