@@ -1,7 +1,7 @@
 # Notes
 
 ## Open questions about the spec
-None.
+- **Should an arc that was moved only a little way be `flat` at a greater width too?** Today that's only for an arc whose own tolerance is more than its ellipse's, as the ticket says. A move of some hundreds of times an arc's size rounds its ends without raising its tolerance. If its minor radius is then from one to some hundreds of tolerances, its endpoint form can move by more than the limits for thin arcs. README.md gives that as a limit that remains.
 
 ## Rules that must always hold
 1. An equation with integer coefficients is never given the wrong kind, however large they are.
@@ -12,7 +12,7 @@ None.
 6. Bounds hold the whole curve, and the curve reaches each side.
 7. No point of a curve is nearer than the one called nearest, and a tangent never cuts its ellipse.
 8. No point of the true arc is farther from its `straightened` segment than the reported gap, but for rounding.
-9. A `flat` path and its arc each stay within twice the tolerance of the other. For an arc that was moved in from far away, that's the arc's own tolerance.
+9. A `flat` path and its arc each stay within twice the tolerance of the other. For an arc that was moved in from far away, that's the arc's own tolerance, and the minor radius is added if it's more than that.
 10. Cutting loses nothing and repeats nothing. An arc's pieces run from its exact start to its exact end, each starting exactly where the last ended, and an ellipse's close up exactly. They trace the curve once, and their lengths add up to its own, to within the tolerance for each piece.
 11. A joint is exactly the arc's point at the given distance, or exactly a point that intersecting reports. No cut is kept within the tolerance of an end or of the last cut kept, measured along the curve.
 12. A length is right to 1e-13 of itself. The distances zero and the length give an arc's exact ends, and any other point is right to the arc's tolerance.

@@ -60,7 +60,7 @@ fn main() {
 ## SVG paths
 `svg_path(arcs, decimals)` gives the text of a path that draws the arcs in order, with 0 to 12 decimals. An empty list gives empty text.
 - An arc begins with `M x y`, unless it starts exactly where the one before it ended.
-- The rest is usually its endpoint form: `A rx ry rotation large sweep x y` for a `single` or each of its `halves`, `L x y` for each point of a `flat` path after the first, and nothing for a `point`. The rotation is in degrees, at least 0 and below 180.
+- The rest is usually its endpoint form: `A rx ry rotation large sweep x y` for a `single` or each of its `halves`, `L x y` for each point of a `flat` path after the first, and nothing for a `point`. Here an arc is only `flat` if its minor radius is at most its tolerance. The rotation is in degrees, at least 0 and below 180.
 - Each number is rounded from the exact value that it holds, with ties going away from zero. It has no exponent and no trailing zeros after the point, and zero has no sign. Arcs that join exactly still join, even in separate texts.
 
 **A path allows for its rounding.** Read by SVG's rules, an arc's text and the arc each stay within two steps of the other, plus twice the arc's tolerance. A step is one unit of the last decimal, times a thousandth of the major radius if that's above 1,000.
@@ -114,10 +114,13 @@ Angles are in radians, and grow from the x axis toward the y axis. The point at 
 
 **An arc that's seen edge on is `flat`.** If its ellipse's minor radius is at most the arc's own tolerance, `to_endpoints` gives `flat(points)`, which you draw with straight lines. The two to four points are the arc's exact start, each tip of the major axis that it passes, in order, and its exact end. A tip within `ellipse.tolerance()` of either end is left out, and if none remains and the ends are equal, you get `point`. The path and the arc each stay within twice the arc's tolerance of the other.
 
+If an arc's own tolerance is more than its ellipse's, it's also `flat` up to a minor radius of 1,000 such tolerances, or the square root of that tolerance times the major radius, whichever is less. That path and the arc each stay within the minor radius of the other, plus twice the arc's tolerance.
+
 **The endpoint form can lose more.** An arc that goes through `to_endpoints` and `fit` keeps its ends exactly, but its center has to be found again from them.
 - Near half a turn or a whole one, the curve can move by about 1e-7 of its major radius, times the square root of its largest coordinate over its minor radius. It then `meets` the original instead of overlapping it.
 - A very short arc stays in place, but may be on a different ellipse, and then `meets` the original once. Below 5e-7 radians it comes back `straightened`.
 - A thin arc moves more at any sweep, and may come back slightly `enlarged`. One that's just too wide to be `flat` can move by about a fifth of its major radius near half a turn, a twentieth near a whole turn, and a thousandth at a quarter turn. One that's 100 times as wide moves by a fiftieth at worst.
+- Those limits also hold after a move from far away, with two exceptions. One is an arc whose own tolerance is over 1e-6 of its major radius. The other is one whose ends were rounded too little to raise its tolerance, as by a move of up to some hundreds of times its size. If either is only a little too wide to be `flat`, it can still move by about its major radius. `svg_path` has neither exception.
 
 **A length is right to 1e-13 of itself,** for the radii and angles that the arc holds, however short or thin it is. A point at a distance is right to the arc's tolerance. Zero and the length give the exact ends, and so does a distance that's past one by at most that tolerance.
 
@@ -144,7 +147,7 @@ These are proved about equations with integer coefficients. `from_floats` and `t
 These are proved about ellipses and arcs:
 - **Meetings.** `meets` holds one to four points, and a line gives at most two. Only the count is proved. Whether two curves meet at all, and where, is only tested.
 - **Fitting an arc.** Every answer from `fit` has the given `start` and `end`. `fits` keeps the size of both radii, and `enlarged` multiplies both by the factor that it reports, which is above 1. An arc with `is_large` is never `straightened`. It's only tested that the arc follows the rotation and flags, that the factor is no larger than it needs to be, and that `straightened` comes at the right sweeps and has the right gap.
-- **Endpoint form.** `to_endpoints` keeps the arc's ends. A `single` or `halves` also keeps its radii, rotation and direction. A `single` is large exactly when the arc is over half a turn, and `halves` join each other. A `flat` path has two to four points. Unless the answer is `point`, it's `flat` exactly when the minor radius is at most the arc's tolerance. It isn't proved that the form draws the same curve: the choice among the other forms, where the halves join and a flat path's tips are only tested.
+- **Endpoint form.** `to_endpoints` keeps the arc's ends. A `single` or `halves` also keeps its radii, rotation and direction. A `single` is large exactly when the arc is over half a turn, and `halves` join each other. A `flat` path has two to four points. Unless the answer is `point`, it's `flat` whenever the minor radius is at most the arc's tolerance, and only then if that's its ellipse's tolerance. The greater width for other arcs is only tested. It isn't proved that the form draws the same curve: the choice among the other forms, where the halves join and a flat path's tips are only tested.
 - **Transforms.** An image is a segment or a point exactly when the transform `is_flat`. Otherwise an arc's new ends are exactly what `apply` makes of the old ones, so joined arcs stay joined. `apply` and `is_flat` themselves are only tested.
 - **Distances.** `point_at_distance` and `cut_at` accept every finite distance from zero to the arc's length, give or take its tolerance, and refuse any other. The point at zero or less is exactly the start. Any other point at the length or more is exactly the end. The points between are only tested.
 - **Reversing.** A reverse has the same ellipse, the opposite sweep and exactly swapped ends. Its start angle and its tangents are only tested.

@@ -11,3 +11,6 @@ pub fn as_arc(form: EndpointArc) -> Arc {
   (radii, axis) = (point(form.radius_x, form.radius_y), plane.direction_at(form.rotation))
   form.arc_over(form.chord_on_circle(radii, axis), radii, axis)
 }
+
+// The form that a path tries first, which is only `flat` up to the arc's tolerance.
+pub fn path_form(whole: Arc) -> EndpointForm { whole.endpoint_form(whole.tolerance()) }

@@ -83,10 +83,11 @@ test "an arc of a tilted needle that was moved in from far away grows no spike" 
   expect is_flat_through(arc, [point(0.770151, 0.420735), point(0.062078, 0.033913)], 7e-7)
 }
 
-test "an arc is flat just when it's no wider than its own tolerance" {
-  limit = model.own_tolerance(out_and_back(Arc(Ellipse(point(0, 0), 1, 1e-10), 1, 1), 1e9))
-  share = each(0.99, 1.01)
-  arc = out_and_back(Arc(Ellipse(point(0, 0), 1, share * limit), 1, 1), 1e9)
+test "a moved arc is flat up to 1,000 tolerances, or the root of its tolerance times its length" {
+  (far, share) = (each(1e6, 1e9, 1e12, 1e14), each(0.99, 1.01))
+  tolerance = model.own_tolerance(out_and_back(Arc(Ellipse(point(0, 0), 3, 1e-10), 1, 1), far))
+  limit = if far < 1e10 { 1000.0 * tolerance } else { (3.0 * tolerance).sqrt() }
+  arc = out_and_back(Arc(Ellipse(point(0, 0), 3, share * limit), 1, 1), far)
   expect (arc.to_endpoints() is :flat(_)) == (share < 1.0)
 }
 

@@ -60,3 +60,23 @@ test "a moved arc of any width comes back within README.md's limits for thin arc
     expect follows(after_trip(arc), arc, limit * arc.ellipse.major_radius())
   }
 }
+
+test "a moved arc's flat path is within its minor radius and twice its tolerance" (seed: u64) {
+  var rng = random.new(seed)
+  for size in [between(edit rng, 0, tau), power_of_ten(edit rng, -9, 0), pi, tau] {
+    arc = any_moved_arc(edit rng, size, 10)
+    if arc.to_endpoints() is :single(_) | :halves(_, _) { continue }
+    expect follows(
+      after_trip(arc),
+      arc,
+      arc.ellipse.minor_radius() + 2.0 * model.own_tolerance(arc),
+    )
+  }
+}
+
+test "a path keeps the width of an arc that's flat only because it was moved" {
+  arc = out_and_back(Arc(Ellipse(point(0, 0), 1, 1e-8), 1, 1), 1e6)
+  expect arc.to_endpoints() is :flat(_)
+  expect svg_path([arc], 9)
+    == "M 0.540302306 0.000000008 A 1 0.00000001 0 0 1 -0.416146837 0.000000009"
+}

@@ -3,6 +3,7 @@
 import big { Integer }
 import conics { Arc, Ellipse, EndpointArc, Point, point, svg_path }
 import math { pi }
+import ../src/arc { path_form }
 import ./drawing { drawn_by, follows, step }
 import ./model
 
@@ -41,7 +42,7 @@ fn arc_words(form: EndpointArc, axis: Point) -> List<Word> {
 
 fn endpoint_words(arc: Arc) -> List<Word> {
   axis = arc.ellipse.axis
-  strokes: List<Word> = match arc.to_endpoints() {
+  strokes: List<Word> = match path_form(arc) {
     :single(whole) => arc_words(whole, axis)
     :halves(first, second) => arc_words(first, axis) + arc_words(second, axis)
     :flat(points) => points[1..].flat_map(corner => words_to("L", corner))

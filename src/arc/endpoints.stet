@@ -151,10 +151,29 @@ pub fn Arc.to_endpoints(self) -> EndpointForm {
 
   // Rounded ends can't place an arc that's this thin, so it's never left to them.
   claim if result is not :point(_) {
-    (result is :flat(_)) == (min(@ellipse.radius_x, @ellipse.radius_y) <= @tolerance())
+    (result is :flat(_)) == (min(@ellipse.radius_x, @ellipse.radius_y) <= @flat_width())
   }
 
-  if @ellipse.minor_radius() <= @tolerance() {
+  claim if min(@ellipse.radius_x, @ellipse.radius_y) <= @tolerance() {
+    result is :flat(_) | :point(_)
+  }
+
+  @endpoint_form(@flat_width())
+}
+
+// The largest minor radius that's `flat`. An ellipse's tolerance is hundreds of times the rounding
+// at an arc's ends, but an arc's own is only four times, so that needs a wider margin. Past the
+// square root, going flat would move a quarter turn farther than its rounded ends do.
+fn Arc.flat_width(self) -> F64 {
+  claim if @tolerance() == @ellipse.tolerance() { result == @tolerance() }
+
+  tolerance = @tolerance()
+  wider = min(1000.0 * tolerance, tolerance.sqrt() * @ellipse.major_radius().sqrt())
+  if @ellipse.tolerance() < tolerance < wider { wider } else { tolerance }
+}
+
+internal fn Arc.endpoint_form(self, flat_width: F64) -> EndpointForm {
+  if @ellipse.minor_radius() <= flat_width {
     tips = @tips_between_ends()
     if tips.is_empty() and @start == @end { return :point(@start) }
     return :flat([@start] + tips + [@end])

@@ -8,7 +8,9 @@ fn strokes_for(whole: Arc, places: Decimals) -> List<Command> {
   claim if result.is_empty() { whole.start == whole.end } else { leads_to(result, whole.end) }
 
   allowed = allowance(whole, places)
-  match whole.to_endpoints() {
+
+  // A flat path isn't measured, so it mustn't stand for an arc that's wider than its tolerance.
+  match whole.endpoint_form(whole.tolerance()) {
     :single(form) => if gap(whole, :arc(form), places) <= allowed { return [:arc(form)] }
     :halves(first, second) => if gap_of_halves(whole, first, second, places) <= allowed {
       return [:arc(first), :arc(second)]
