@@ -20,6 +20,7 @@
 14. A path's text is always valid SVG, and no number in it has more decimals than were asked for.
 15. Each arc of a path is written from its own start to its own end, both rounded in the same way. So arcs that join exactly still join, even in separate texts.
 16. What a path draws is its arcs, each once and in its own direction, to within two steps plus twice the arc's tolerance.
+17. An arc's tangent never points against the way that it runs.
 
 ## Other rules that a user would notice
 - Curves in floats touch, or coincide, if they're within the tolerance. Equations are exact, and get no such allowance.
@@ -44,6 +45,8 @@
 - An arc's tolerance comes from its whole ellipse, so a short arc with a huge radius is judged coarsely. One that was moved in from far away allows for as much of its rounding there as shows at its ends, which may be none.
 - A meeting at an arc's end is given as exactly that end. It's called crossing or touching by what the whole curves do there, and arcs of one ellipse that only share ends are touching.
 - A point that's on the tangent at an arc's end sees that tangent, if it's within half the tolerance of it, or half of 1e-13 of its own largest coordinate. But a point that counts as on the ellipse sees only the tangent there, and none if that's off the arc.
+- A point on a needle sees one tangent, even if the arc runs along both sides there.
+- An end that has only just rounded a needle's tip heads as the tip does. That's within half the tolerance of it, and a thousandth of the sweep, give or take a few roundings.
 - `overlaps` gives pieces of the first arc, in its direction. Arcs on opposite sides of a needle overlap where those sides are within half the tolerance.
 - A length takes each angle for just the number that it holds, so the float `pi` is 1.2e-16 short of a tip. That only shows on a very short arc of a thin ellipse.
 - `distance_along` measures to the points that `nearest` gives. One that's within the arc's tolerance of its start gives 0, and one that's as near its end gives its length, unless the arc passed it earlier.

@@ -116,6 +116,8 @@ Angles are in radians, and grow from the x axis toward the y axis. The point at 
 
 If an arc's own tolerance is more than its ellipse's, it's also `flat` up to a minor radius of 1,000 such tolerances, or the square root of that tolerance times the major radius, whichever is less. That path and the arc each stay within the minor radius of the other, plus twice the arc's tolerance.
 
+**A needle's tangents head the way that its arc runs.** A needle is an ellipse whose minor radius is at most its tolerance. An arc has only the tangents of the sides that it runs along. An end that's at a tip may head as the tip does, as the arc does just beside it, or between the two.
+
 **The endpoint form can lose more.** An arc that goes through `to_endpoints` and `fit` keeps its ends exactly, but its center has to be found again from them.
 - Near half a turn or a whole one, the curve can move by about 1e-7 of its major radius, times the square root of its largest coordinate over its minor radius. It then `meets` the original instead of overlapping it.
 - A very short arc stays in place, but may be on a different ellipse, and then `meets` the original once. Below 5e-7 radians it comes back `straightened`.
@@ -162,6 +164,7 @@ Every other position and size: an equation's shape, an ellipse's equation, trans
 - An arc's bounds, nearest point and image, and an ellipse's tangents, are compared with a plain model, tests/model.tests. They have to agree to between 8 and 20 roundings of the largest coordinate, or to the tolerance where that applies. The sizes run from 1e-100 to 1e100, and include needles, specks far from the origin, very short arcs, and those just off half a turn or a whole one.
 - The same arcs go through their endpoint form. Each is compared with its original at nine points, and a `single` is intersected with it. Needles and very short arcs are still rebuilt from their ends and intersected too.
 - A `flat` path's tips are compared with the model's. Its distance from its arc is sampled both ways, also for arcs that were moved in from far away.
+- Thin arcs' tangents have to head the way that they run, also where reversing, cutting or turning leaves an end at a needle's tip.
 - Endpoint arcs that sweep from 1e-60 to 1 are compared with the true arcs that they were made from, and so are their gaps. The limit of 5e-7 is tried from both sides.
 - Lengths are compared with 700-digit values. They and the points at distances are also compared with the model's slow integration, at all those sizes.
 - Arcs and ellipses of those sizes are cut by lines and arcs that are built to meet them, and arcs at clusters of distances. The joints are compared with what intersecting reports, and the pieces' angles and lengths with the whole curve's.

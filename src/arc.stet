@@ -1,7 +1,7 @@
 // Part of an ellipse, traced in one direction.
 
 part arc/cutting, arc/distances, arc/endpoints
-part arc/image, arc/intersection, arc/meetings, arc/nearest, arc/ring
+part arc/image, arc/intersection, arc/meetings, arc/nearest, arc/ring, arc/tangents
 
 import math { pi, tau }
 import ./ellipse { Candidate, Contact, Ellipse, EllipseCut, Meeting, Nearest }
@@ -47,8 +47,7 @@ pub fn Arc.point_at(self, fraction: F64) -> Point {
 pub fn Arc.tangent_at(self, fraction: F64) -> Line {
   require 0.0 <= fraction <= 1.0
 
-  direction = @ellipse.tangent_at(@angle_at(fraction)).direction
-  plane.line_along(@point_at(fraction), direction * @turn())
+  plane.line_along(@point_at(fraction), @heading_at(@angle_at(fraction)))
 }
 
 // The same curve, run the other way.

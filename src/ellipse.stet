@@ -97,6 +97,8 @@ pub fn Ellipse.half_axes(self) -> (Point, Point) {
 // How near a point has to be to the outline to count as on it.
 pub fn Ellipse.tolerance(self) -> F64 { reach(@center, @major_radius()) * plane.relative_tolerance }
 
+internal fn Ellipse.is_needle(self) -> Bool { @minor_radius() <= @tolerance() }
+
 // No coordinate of the outline is larger than this.
 fn reach(center: Point, major_radius: F64) -> F64 { center.max_abs_component() + major_radius }
 

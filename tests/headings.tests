@@ -46,6 +46,14 @@ fn any_thin_ellipse(edit rng: Rng, widest: F64) -> (Ellipse, F64, Point) {
   (ellipse, tip, point(tip.cos(), tip.sin()).rotate(ellipse.axis))
 }
 
+// How far round a tip an end's tangent may have turned. A tolerance from the tip, the arc hasn't
+// quite turned to run along its side. And unless it's a needle, an end's rounded angle counts too.
+fn turn_at_tip(ellipse: Ellipse) -> F64 {
+  (length, width) = (ellipse.major_radius(), ellipse.minor_radius())
+  rounded = if width <= model.tolerance(ellipse) { 0.0 } else { 2e-15 * length / width }
+  width / (2.0 * length * model.tolerance(ellipse)).sqrt() + rounded
+}
+
 test "an arc on one side of a thin ellipse only has tangents that head its way" (seed: u64) {
   var rng = random.new(seed)
   for _ in 0..20 {
@@ -56,11 +64,7 @@ test "an arc on one side of a thin ellipse only has tangents that head its way" 
     side = Arc(ellipse, tip + from * turn, (to - from) * turn)
     (arc, way) = if rng.below(2) == 0 { (side, -outward) } else { (side.reversed(), outward) }
 
-    // Unless it's a needle, an end's rounded angle can take its heading a little way round the tip.
-    is_needle = ellipse.minor_radius() <= model.tolerance(ellipse)
-    slack =
-      1e-9 + (if is_needle { 0.0 } else { 2e-15 * ellipse.major_radius() / ellipse.minor_radius() })
-
+    slack = turn_at_tip(ellipse) + 1e-9
     own = arc.tangent_at([0.0, rng.float(), 1.0][rng.below(3)])
     away = ellipse.major_radius() * between(edit rng, 2.1, 9) * any_sign(edit rng)
     on_own: List<Point> = [own.point, own.point + own.direction * away]

@@ -2,36 +2,6 @@
 
 part of arc
 
-// The tangents that pass through a point. Each line's `point` is where it touches, and its
-// direction is the way that the arc runs.
-pub fn Arc.tangents_from(self, viewer: Point) -> List<Line> fails Problem {
-  tolerance = @tolerance()
-  match @ellipse.tangents_within(viewer, tolerance) {
-    :inside => []
-    :on_outline(only) => [only].filter_map(tangent => @own_tangent(tangent, tolerance))
-    :outside(first, second) => [first, second].filter_map(
-      tangent => @own_tangent(tangent, tolerance) else @end_tangent_for(tangent, viewer, tolerance)
-    )
-  }
-}
-
-// A tangent of the ellipse, if it touches this part of it.
-fn Arc.own_tangent(self, tangent: Line, tolerance: F64) -> Line? {
-  if not @includes(tangent.point, tolerance) { return none }
-  plane.line_along(tangent.point, tangent.direction * @turn())
-}
-
-// Where the curve is flat, rounding can slide a tangent well past an end. The end's own tangent
-// stands in for it, if that passes through the viewer on the same side of where it touches.
-fn Arc.end_tangent_for(self, tangent: Line, viewer: Point, tolerance: F64) -> Line? {
-  margin = max(tolerance, viewer.max_abs_component() * plane.relative_tolerance) / 2.0
-  way = tangent.direction.dot(viewer - tangent.point).sign() * @turn()
-  [@tangent_at(0), @tangent_at(1)].first_where(end => {
-    seen = plane.resolve(viewer - end.point, end.direction)
-    seen.x * way > 0.0 and seen.y.abs() <= margin
-  })
-}
-
 // The meetings are in order along the line.
 pub fn Arc.intersect_line(self, line: Line) -> List<Meeting> {
   claim result.size <= 2

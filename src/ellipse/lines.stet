@@ -10,16 +10,28 @@ pub type Tangents =
 
 // The tangents that pass through a point.
 pub fn Ellipse.tangents_from(self, viewer: Point) -> Tangents fails Problem {
-  @tangents_within(viewer, @tolerance())
+  match @touches_from(viewer, @tolerance()) {
+    [] => :inside
+    [only] => :on_outline(only.tangent)
+    [first, second, ..] => :outside(first.tangent, second.tangent)
+  }
 }
 
-internal fn Ellipse.tangents_within(self, viewer: Point, tolerance: F64) -> Tangents fails Problem {
-  if @distance_to(viewer) <= tolerance { return :on_outline(@tangent_at(@nearest_foot(viewer))) }
+// A tangent and the angle where it touches, which tells a needle's two sides apart.
+internal data Touch { tangent: Line, angle: F64 }
+
+// There's none from inside, one from the outline, and two from outside.
+internal fn Ellipse.touches_from(self, viewer: Point, tolerance: F64) -> List<Touch> fails Problem {
+  if @distance_to(viewer) <= tolerance {
+    angle = @nearest_foot(viewer)
+    return [Touch { tangent: @tangent_at(angle), angle }]
+  }
+
   shrunk = @shrink(viewer - @center)
   length = plane.norm(shrunk)
-  if length <= 1.0 { return :inside }
+  if length <= 1.0 { return [] }
   (left, right) = chord_ends(shrunk / length, 1.0 / length)
-  :outside(@tangent_toward(left), @tangent_toward(right))
+  [left, right].map(end => Touch { tangent: @tangent_toward(end), angle: plane.angle_of(end) })
 }
 
 // A point that two curves share. Where they're touching, neither passes to the other's other side.
