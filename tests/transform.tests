@@ -48,6 +48,15 @@ test "a flattened arc covers the part where it doubles back" {
   expect Arc(oval(), 0, 0).transformed(flatten) == :point(point(3, 0))
 }
 
+test "a flattened arc runs from its start toward its end" {
+  (start_angle, sweep, last) = each((0.0, pi / 2.0, 0.0), (-1.0, 2.5, 5.0 * 1.5.cos()))
+  (arc, flatten) =
+    (Arc(Ellipse.circle(point(0, 0), 5), start_angle, sweep), Transform.stretch(1, 0))
+  :segment(from, to) = arc.transformed(flatten) else panic("it's flat")
+  expect is_at(from, 5, 0) and is_at(to, last, 0)
+  expect arc.reversed().transformed(flatten) == :segment(to, from)
+}
+
 test "the image of an arc is the images of its points" (seed: u64, is_flat: Bool) {
   var rng = random.new(seed)
   arc = any_arc(edit rng)
