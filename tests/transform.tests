@@ -3,7 +3,8 @@ import math { pi }
 import random { Rng }
 import ./model
 import ./samples {
-  any_angle, any_arc, any_point, any_sign, any_sized_arc, distance, is_at, path, power_of_ten,
+  any_angle, any_arc, any_point, any_sign, any_sized_arc, any_used_arc, between, distance, is_at,
+  path, power_of_ten,
 }
 
 fn oval() -> Ellipse { Ellipse(point(1, 1), 2, 1) }
@@ -140,6 +141,38 @@ test "a flattened arc reaches just as far as its points do, at any size" (seed: 
   for way in [point(1, 0), point(0, 1), point(-1, 0), point(0, -1), point(0.6, 0.8)] {
     expected = model.least(arc, sample => way.dot(plain_image(change, sample)))
     expect min(way.dot(from), way.dot(to)).is_near(expected, 8.0 * rounding_after(change, arc))
+  }
+}
+
+test "a flattened arc's segment never runs from its end toward its start" (seed: u64) {
+  var rng = random.new(seed)
+  for _ in 0..50 {
+    arc = any_used_arc(edit rng)
+    change = any_sized_transform(edit rng, arc, 0)
+    (start, end) = (change.apply(arc.start), change.apply(arc.end))
+    if start == end { continue }
+    :segment(from, to) = arc.transformed(change) else panic("its ends differ")
+    expect (to - from).dot(end - start) >= 0.0
+  }
+}
+
+test "a flattened arc that doesn't double back has exactly the images of its ends" (seed: u64) {
+  var rng = random.new(seed)
+  for _ in 0..50 {
+    whole = any_arc(edit rng)
+    change = any_sized_transform(edit rng, whole, 0)
+
+    // The image turns back at this angle, and half a turn on. The arc may end at either.
+    (first, second) = whole.ellipse.half_axes()
+    way = if change.x_axis == point(0, 0) { change.y_axis } else { change.x_axis }
+    fold = way.dot(change.apply_to_step(second)).atan2(way.dot(change.apply_to_step(first)))
+    from = [0.0, between(edit rng, 0, 1.5)][rng.below(2)]
+    to = [pi, from + power_of_ten(edit rng, -16, 0)][rng.below(2)]
+    side = Arc(whole.ellipse, fold + from, to - from)
+    for arc in [side, side.reversed()] {
+      (start, end) = (change.apply(arc.start), change.apply(arc.end))
+      expect start == end or arc.transformed(change) == :segment(start, end)
+    }
   }
 }
 
