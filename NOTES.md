@@ -21,6 +21,7 @@
 15. Each arc of a path is written from its own start to its own end, both rounded in the same way. So arcs that join exactly still join, even in separate texts.
 16. What a path draws is its arcs, each once and in its own direction, to within two steps plus twice the arc's tolerance.
 17. An arc's tangent never points against the way that it runs.
+18. A flattened arc's segment never runs from its end toward its start.
 
 ## Other rules that a user would notice
 - Curves in floats touch, or coincide, if they're within the tolerance. Equations are exact, and get no such allowance.
@@ -36,7 +37,7 @@
 - `straightened` goes by the true sweep alone. So it's given even if the chord could be taken as a diameter, or if the whole ellipse would reach beyond 1e150. A gap that's too small for a float is 0.
 - `to_endpoints` gives `halves` for an arc that's within about 1e-7 radians of a whole turn, unless it's `flat`. That angle grows with the square root of the largest coordinate over the minor radius. An arc whose ends are equal is a `point` only if it has no length.
 - An arc doesn't pass a tip at the very angle where it starts or ends. A circle that's small enough to be `flat` has its tips at the angles 0 and pi.
-- A transform whose two axes are parallel to within eight roundings is flat, and gives a segment or a point.
+- A transform whose two axes are parallel to within eight roundings is flat, and gives a segment or a point. An arc that ends within 3e-8 radians of where its image folds doesn't count as doubling back.
 - A stretch where two curves stay within the tolerance is one meeting. Where they part slowly, its point is on both but may be anywhere along that stretch. It's followed along the thinner ellipse, so it joins both sides if that one's tip is within the tolerance, however far the other's tip reaches. For arcs, the stretch is that of their whole ellipses, so it may join two ends across an opening.
 - The gap between two ellipses is measured at a few places, so one that's a little over the tolerance elsewhere may still count as none, and one that's a little under it may be `apart`. Arcs that share an end are never `apart`.
 - A line has its own tolerance, 1e-13 of the largest coordinate of its `point`. Where two curves meet, the larger tolerance applies.

@@ -118,6 +118,8 @@ If an arc's own tolerance is more than its ellipse's, it's also `flat` up to a m
 
 **A needle's tangents head the way that its arc runs.** A needle is an ellipse whose minor radius is at most its tolerance. An arc has only the tangents of the sides that it runs along. An end that's at a tip may head as the tip does, as the arc does just beside it, or between the two.
 
+**A flattened arc keeps its direction.** When a transform makes an arc a `segment`, that runs from the start's image toward the end's. It covers the whole image, so it reaches past an end where the arc doubles back. Otherwise its points are exactly those two images. If the images are equal, it runs as the whole ellipse's segment does.
+
 **The endpoint form can lose more.** An arc that goes through `to_endpoints` and `fit` keeps its ends exactly, but its center has to be found again from them.
 - Near half a turn or a whole one, the curve can move by about 1e-7 of its major radius, times the square root of its largest coordinate over its minor radius. It then `meets` the original instead of overlapping it.
 - A very short arc stays in place, but may be on a different ellipse, and then `meets` the original once. Below 5e-7 radians it comes back `straightened`.
@@ -150,7 +152,7 @@ These are proved about ellipses and arcs:
 - **Meetings.** `meets` holds one to four points, and a line gives at most two. Only the count is proved. Whether two curves meet at all, and where, is only tested.
 - **Fitting an arc.** Every answer from `fit` has the given `start` and `end`. `fits` keeps the size of both radii, and `enlarged` multiplies both by the factor that it reports, which is above 1. An arc with `is_large` is never `straightened`. It's only tested that the arc follows the rotation and flags, that the factor is no larger than it needs to be, and that `straightened` comes at the right sweeps and has the right gap.
 - **Endpoint form.** `to_endpoints` keeps the arc's ends. A `single` or `halves` also keeps its radii, rotation and direction. A `single` is large exactly when the arc is over half a turn, and `halves` join each other. A `flat` path has two to four points. Unless the answer is `point`, it's `flat` whenever the minor radius is at most the arc's tolerance, and only then if that's its ellipse's tolerance. The greater width for other arcs is only tested. It isn't proved that the form draws the same curve: the choice among the other forms, where the halves join and a flat path's tips are only tested.
-- **Transforms.** An image is a segment or a point exactly when the transform `is_flat`. Otherwise an arc's new ends are exactly what `apply` makes of the old ones, so joined arcs stay joined. `apply` and `is_flat` themselves are only tested.
+- **Transforms.** An image is a segment or a point exactly when the transform `is_flat`. Otherwise an arc's new ends are exactly what `apply` makes of the old ones, so joined arcs stay joined. `apply` and `is_flat` themselves are only tested, and so are a segment's points and direction.
 - **Distances.** `point_at_distance` and `cut_at` accept every finite distance from zero to the arc's length, give or take its tolerance, and refuse any other. The point at zero or less is exactly the start. Any other point at the length or more is exactly the end. The points between are only tested.
 - **Reversing.** A reverse has the same ellipse, the opposite sweep and exactly swapped ends. Its start angle and its tangents are only tested.
 - **Cutting.** Pieces are on the same ellipse, and each starts exactly where the last ended. An arc's pieces run from its exact start to its exact end, and an ellipse's close up exactly. It's only tested that the right cuts are made, and that the pieces keep the direction, trace the curve once and add up to its length.
