@@ -39,7 +39,7 @@
 - An arc doesn't pass a tip at the very angle where it starts or ends. A circle that's small enough to be `flat` has its tips at the angles 0 and pi.
 - A transform whose two axes are parallel to within eight roundings is flat, and gives a segment or a point. An arc that ends within 3e-8 radians of where its image folds doesn't count as doubling back.
 - A stretch where two curves stay within the tolerance is one meeting. Where they part slowly, its point is on both but may be anywhere along that stretch. It's followed along the thinner ellipse, so it joins both sides if that one's tip is within the tolerance, however far the other's tip reaches. For arcs, the stretch is that of their whole ellipses, so it may join two ends across an opening.
-- The gap between two ellipses is measured at a few places, so one that's a little over the tolerance elsewhere may still count as none, and one that's a little under it may be `apart`. Arcs that share an end are never `apart`.
+- The gap between two ellipses is measured at a few places, so one that's a little over the tolerance elsewhere may still count as none, and one that's a little under it may be `apart`. The gap between an arc and its copy is measured at a few places too. Arcs that share an end are never `apart`.
 - A line has its own tolerance, 1e-13 of the largest coordinate of its `point`. Where two curves meet, the larger tolerance applies.
 - Meetings with a line are in order along the line.
 - An ellipse that's thinner than the tolerance still has two sides, so where it passes through a wider one's outline, there are two crossings in one place. An arc has only those of the sides that it runs along.

@@ -122,9 +122,11 @@ If an arc's own tolerance is more than its ellipse's, it's also `flat` up to a m
 
 **The endpoint form can lose more.** An arc that goes through `to_endpoints` and `fit` keeps its ends exactly, but its center has to be found again from them.
 - Near half a turn or a whole one, the curve can move by about 1e-7 of its major radius, times the square root of its largest coordinate over its minor radius. It then `meets` the original instead of overlapping it.
-- A very short arc stays in place, but may be on a different ellipse, and then `meets` the original once. Below 5e-7 radians it comes back `straightened`.
+- A very short arc stays in place, though it may be on a different ellipse. Below 5e-7 radians it comes back `straightened`.
 - A thin arc moves more at any sweep, and may come back slightly `enlarged`. One that's just too wide to be `flat` can move by about a fifth of its major radius near half a turn, a twentieth near a whole turn, and a thousandth at a quarter turn. One that's 100 times as wide moves by a fiftieth at worst.
 - Those limits also hold after a move from far away, with two exceptions. One is an arc whose own tolerance is over 1e-6 of its major radius. The other is one whose ends were rounded too little to raise its tolerance, as by a move of up to some hundreds of times its size. If either is only a little too wide to be `flat`, it can still move by about its major radius. `svg_path` has neither exception.
+
+**An arc overlaps its copy.** Two arcs overlap if they have the same radii and rotation, have exactly the same two ends in either order, and stay within half the tolerance of each other. Both have to be longer than the tolerance. The shared part is the whole first arc.
 
 **A length is right to 1e-13 of itself,** for the radii and angles that the arc holds, however short or thin it is. A point at a distance is right to the arc's tolerance. Zero and the length give the exact ends, and so does a distance that's past one by at most that tolerance.
 
@@ -164,7 +166,7 @@ Every other position and size: an equation's shape, an ellipse's equation, trans
 - Ordinary curves are compared with dense samples and with round trips. Pairs of ellipses are built to meet at known points, in each pattern of contact.
 - Lines and arcs are built to pass through one point, at any slant and width and however near an end, and have to meet. Overlaps and counts of crossings are checked down to needles 1e-20 wide.
 - An arc's bounds, nearest point and image, and an ellipse's tangents, are compared with a plain model, tests/model.tests. They have to agree to between 8 and 20 roundings of the largest coordinate, or to the tolerance where that applies. The sizes run from 1e-100 to 1e100, and include needles, specks far from the origin, very short arcs, and those just off half a turn or a whole one.
-- The same arcs go through their endpoint form. Each is compared with its original at nine points, and a `single` is intersected with it. Needles and very short arcs are still rebuilt from their ends and intersected too.
+- The same arcs go through their endpoint form. Each is compared with its original at nine points, and a `single` is intersected with it. Needles and very short arcs are still rebuilt from their ends and intersected too. A copy that stays within half the tolerance has to overlap.
 - A `flat` path's tips are compared with the model's. Its distance from its arc is sampled both ways, also for arcs that were moved in from far away.
 - Thin arcs' tangents have to head the way that they run, also where reversing, cutting or turning leaves an end at a needle's tip.
 - Endpoint arcs that sweep from 1e-60 to 1 are compared with the true arcs that they were made from, and so are their gaps. The limit of 5e-7 is tried from both sides.

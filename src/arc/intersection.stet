@@ -26,6 +26,7 @@ type Common =
   | parts(List<Arc>, List<Point>)  // As in `overlaps`, but there may be no pieces.
 
 fn Arc.common_with(self, other: Arc, joints: [Point], tolerance: F64) -> Common {
+  if @is_copy_of(other, tolerance) { return :parts([self], []) }
   (walker, host) = if @ellipse.walks_round(other.ellipse) { (self, other) } else { (other, self) }
   match walker.ellipse.encounter(host.ellipse, tolerance) {
     :meets(all) => :contacts(
@@ -39,6 +40,22 @@ fn Arc.common_with(self, other: Arc, joints: [Point], tolerance: F64) -> Common 
     // The gap is only measured at a few places, and a joint is a meeting whatever those show.
     :apart | :inside => :parts([], joints.first_items(1))
   }
+}
+
+// A short arc's ends hardly place its center, so its copy may be on a different ellipse.
+fn Arc.is_copy_of(self, other: Arc, tolerance: F64) -> Bool {
+  @ellipse.radii() == other.ellipse.radii()
+    and @ellipse.rotation == other.ellipse.rotation
+    and ((@start, @end) == (other.start, other.end) or (@start, @end) == (other.end, other.start))
+    and @stays_near(other, tolerance / 2.0)
+    and other.stays_near(self, tolerance / 2.0)
+    and min(@length(), other.length()) > tolerance
+}
+
+// Between shared ends, the gap only changes quickly at a tip.
+fn Arc.stays_near(self, other: Arc, margin: F64) -> Bool {
+  places = List.filled_by(7, index => @point_at(F64(index + 1) / 8.0)) + @tips_between_ends()
+  places.all(place => other.gap_to(place) <= margin)
 }
 
 // The ends of either arc that are on both, without repeats.
