@@ -45,6 +45,8 @@ fn commands_at(arcs: [Arc], index: Int, places: Decimals) -> List<Command> {
   claim is_joined or (result.first() is some(:move(to)) and identical(to, current.start))
   claim every at in 0..result.size { (result[at] is :move(_)) == (at == 0 and not is_joined) }
 
+  claim result.size <= (if is_joined { 32 } else { 33 })
+
   // The pen is left at this arc's end, so the next one is never drawn from the wrong place.
   // `identical` allows for NaN, and `==` for a point whose ends differ in the sign of a zero.
   claim match result.last() {
