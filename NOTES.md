@@ -47,6 +47,7 @@
 - A meeting at an arc's end is given as exactly that end. It's called crossing or touching by what the whole curves do there, and arcs of one ellipse that only share ends are touching.
 - A point that's on the tangent at an arc's end sees that tangent, if it's within half the tolerance of it, or half of 1e-13 of its own largest coordinate. But a point that counts as on the ellipse sees only the tangent there, and none if that's off the arc.
 - A point on a needle sees one tangent, even if the arc runs along both sides there.
+- On any ellipse, a tangent that touches within the tolerance past an arc's end only counts if it doesn't head against the arc beside that end.
 - An end that has only just rounded a needle's tip heads as the tip does. That's within half the tolerance of it, and a thousandth of the sweep, give or take a few roundings.
 - `overlaps` gives pieces of the first arc, in its direction. Arcs on opposite sides of a needle overlap where those sides are within half the tolerance.
 - A length takes each angle for just the number that it holds, so the float `pi` is 1.2e-16 short of a tip. That only shows on a very short arc of a thin ellipse.

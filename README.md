@@ -65,7 +65,7 @@ fn main() {
 
 **A path allows for its rounding.** Read by SVG's rules, an arc's text and the arc each stay within two steps of the other, plus twice the arc's tolerance. A step is one unit of the last decimal, times a thousandth of the major radius if that's above 1,000.
 
-Rounding can move an endpoint form much farther than that, above all near half a turn or a whole one, and on a thin ellipse. The form is kept if its text is within one step. Otherwise the arc may be written in up to 32 pieces, each an `A` or an `L`. A whole circle then usually takes four.
+Rounding can move an endpoint form much farther than that, above all near half a turn or a whole one, and on a thin ellipse. The form is kept if its text is within one step. Otherwise the arc may be written in up to 32 pieces, each an `A` or an `L`. A whole circle then usually takes four or five.
 
 ## The calls
 Angles are in radians, and grow from the x axis toward the y axis. The point at angle t on an ellipse is (radius_x cos t, radius_y sin t) in its own axes.

@@ -42,7 +42,7 @@ This looked at what's new since the last review, through a caller that isn't com
 Nothing panicked, and no bug showed in lengths, cutting or a path's numbers.
 
 ### Bugs, worst first
-Both need a very thin ellipse.
+Both need a very thin ellipse, and have since been fixed.
 
 1. **A thin arc that was moved in from far away has the wrong endpoint form.** Move `Arc(Ellipse(origin, 1, 2e-10, 1.4), 0.4, 6)` by (1e6, 0), and move the result back. It still runs from y = -0.985 to 0.985. `to_endpoints` gives a `single`, which `fit` places from y = 0.344 to 2.315. So it moved by 1.35 times its major radius, with no report. Without the two moves it comes back to within 4e-16.
    - NOTES.md's rule 3 asks for the same curve, or a result that says how it's degenerate. README.md allows an arc that's just too wide to be `flat` a twentieth of its major radius near a whole turn, and a thousandth at a quarter turn.
@@ -51,7 +51,7 @@ Both need a very thin ellipse.
 2. **A reversed needle's tangent points backward where it ends at a tip.** `Arc(Ellipse(point(0, 1), 1, 1e-20), pi, 1.1).reversed()` runs left, from x = -0.45 to -1. The original starts there heading (0, -1), so by rule 13 the reverse ends heading (0, 1). Even (-1, 0), which it has at the fraction 0.999, would be the way that it runs. But `tangent_at(1)`, and `tangent_at_distance` of its length, give (1, 0.00001), so an arrowhead there faces the wrong way. 24 of the 62 sweeps from 0.1 to 6.2 did that. So does the same arc of a unit circle, once y is stretched by cos(pi / 2).
 
 ### For the owner to decide
-Each of these follows from a rule or an example as it's written, and gives no warning.
+Each of these follows from a rule or an example as it's written, and gives no warning. A path now allows for its rounding, and the owner has settled the rest as they stand.
 - **Rounding a path can make a thin, tilted ellipse several times longer.** At 2 decimals, `Arc(Ellipse(origin, 500, 0.01, 1), 0, tau)` begins `M 270.15 420.74 A 500 0.01 57.3 0 1 -270.15 -420.74`. SVG's rules enlarge that radius of 500 to 1,744. With radii of 500 and 1, a rotation of 0.5 and no decimals, it becomes 1,545. README.md's warning doesn't name this, and its advice to cut the arc doesn't mend it: in eight pieces, each path still strays by over 400. This bears on NOTES.md's open question, whose two examples are as it says.
 - **A plain circle's path can be off by 200 times its rounding.** At 2 decimals, one turn from angle 0.6 round a radius of 100 is two halves that each miss the circle by 1.03. README.md warns of this for half a turn, but a user may not see that it covers whole circles.
 - **README.md's `trimmed` goes wrong where one arc ends on the other.** Give it `left`, and the first piece of `right.cut_by_arc(left)`. `intersect` reports one crossing, but the whole second arc is kept, and the pair doesn't join: `M 5 0 A 5 5 0 0 1 3 4 M 11 0 A 5 5 0 0 1 3 4`. Users will copy that example.
@@ -71,13 +71,13 @@ The code is as it was at the last review, so that one's two bugs still stand. Th
 Nothing panicked, and no bug showed in equations, transforms, fitting, bounds or intersections.
 
 ### Bugs, worst first
-Both need an ellipse that's thinner than its tolerance, such as a circle that's seen edge on. Take `Arc(Ellipse(point(0, 1), 1, 1e-20), pi, pi)`, which runs right, from (-1, 1) to (1, 1). A minor radius of 1e-14 does the same. So does the lower half of a unit circle, once y is stretched by cos(pi / 2) and it's moved up 5.
+Both need an ellipse that's thinner than its tolerance, such as a circle that's seen edge on. Take `Arc(Ellipse(point(0, 1), 1, 1e-20), pi, pi)`, which runs right, from (-1, 1) to (1, 1). A minor radius of 1e-14 does the same. So does the lower half of a unit circle, once y is stretched by cos(pi / 2) and it's moved up 5. Both have since been fixed.
 
 1. **The tangent from a point on a needle's arc points backward.** The arc's own middle is (0, 1), where `tangent_at(0.5)` heads (1, 0). `Arc.tangents_from` promises that each direction "is the way that the arc runs", so it should give that line. But `tangents_from(point(0, 1))` heads (-1, 0). That happened at all 5,000 points that were tried on arcs of this side. Unlike the last review's second bug, it needs no tip and no reverse.
 2. **One side of a needle has two tangents where it should have one.** From (2, 1), just one tangent touches the arc, at (0.5, 1), heading (1, 0). That's the answer with a minor radius of 1e-12. But `tangents_from(point(2, 1))` gives two lines, both at (0.5, 1), and the first heads (-1, 0), which the arc never does.
 
 ### For the owner to decide
-Neither of the first two breaks a rule as it's written, and neither gives a warning.
+Neither of the first two breaks a rule as it's written, and neither gives a warning. A flattened arc now keeps its direction, and the owner has settled the rest as they stand.
 - **The shape through five points of a parabola can miss them by far more than their spread.** Take y = x² at x = -0.4, -0.2, -0.1, 0.3 and 0.6, written as decimals. The equation is exact, but its `shape` is an ellipse with a radius of 2e32, whose `distance_to` those points is 3.7e16. Of the 20,349 ways to choose five tenths from -1 to 1, only 128 gave a parabola. Half of the ellipses missed a point by 0.15 or more, and half of the hyperbolas put the focus (0, 0.25) off by 0.069 or more. README.md says that such a curve is very long, but not that it's of no use near the points.
 - **A flattened arc forgets which way it ran.** After `Transform.stretch(1, 0)`, the quarter circle from (5, 0) to (0, 5) is `segment((0, 0), (5, 0))`, which is from its end to its start. Its reverse gives the very same segment. A `segment` from `fit` runs from start to end, so a caller who draws both alike breaks the path. README.md doesn't say what this segment's two points are.
 - **`Equation.through` accepts a coordinate of 1e200,** though README.md says that those beyond 1e150 fail. It gave a `unique` conic, so perhaps only the words need to change.
