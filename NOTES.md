@@ -1,8 +1,5 @@
 # Notes
 
-## Open questions about the spec
-- **Should an arc that was moved only a little way be `flat` at a greater width too?** Today that's only for an arc whose own tolerance is more than its ellipse's, as the ticket says. A move of some hundreds of times an arc's size rounds its ends without raising its tolerance. If its minor radius is then from one to some hundreds of tolerances, its endpoint form can move by more than the limits for thin arcs. README.md gives that as a limit that remains.
-
 ## Rules that must always hold
 1. An equation with integer coefficients is never given the wrong kind, however large they are.
 2. Multiplying an equation through by a nonzero number changes no answer.
