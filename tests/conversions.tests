@@ -28,6 +28,24 @@ test "five points give whichever conic they're on" {
   expect Equation.through(on_axes) == :unique(Equation(0, 1, 0, 0, 0, 0))
 }
 
+test "five points may be beyond an ellipse's range" {
+  on_axes = [point(1e200, 0), point(2e200, 0), point(3e200, 0), point(0, 1), point(0, 2)]
+  expect Equation.through(on_axes) == :unique(Equation(0, 1, 0, 0, 0, 0))
+}
+
+test "the shape through five rounded points of a parabola misses them, as README.md warns" {
+  points = [
+    point(-0.4, 0.16),
+    point(-0.2, 0.04),
+    point(-0.1, 0.01),
+    point(0.3, 0.09),
+    point(0.6, 0.36),
+  ]
+  :unique(equation) = Equation.through(points) else panic("not unique")
+  :ellipse(long) = equation.shape() else panic("wrong kind")
+  expect points.all(given => long.distance_to(given).is_near(3.7e16, 5e14))
+}
+
 test "five points that don't settle a conic say why" {
   (p, q, r, s) = (point(0, 0), point(1, 1), point(2, 2), point(0, 1))
   expect Equation.through([p, q, r, s, point(7, 7)]) == :four_in_line

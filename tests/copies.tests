@@ -17,6 +17,17 @@ test "a short arc overlaps the fit of its endpoint form, either way round" {
   expect arc.intersect(each(fitted, fitted.reversed())) == :overlaps([arc], [])
 }
 
+test "the other arcs with the same ends and radii only meet an arc at those ends" {
+  (start, end) = (point(0, 0), point(8, 0))
+  form = EndpointArc { start, end, radius_x: 5, radius_y: 5 }
+  arc = as_arc(form)
+  mirrored = as_arc(EndpointArc { ..form, is_positive: false })
+  rest = as_arc(EndpointArc { ..form, is_positive: false, is_large: true })
+  expect arc.intersect(mirrored) == :meets([:crossing(end), :crossing(start)])
+  expect arc.intersect(rest) == :meets([:touching(start), :touching(end)])
+  expect arc.cut_by_arc(each(mirrored, rest)) == [arc]
+}
+
 test "arcs with the same ends and shape overlap whole if they stay together, and not if they part" (
   seed: u64,
 ) {

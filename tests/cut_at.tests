@@ -1,6 +1,6 @@
 // Cutting an arc at distances along it.
 
-import conics { Arc, point }
+import conics { Arc, Ellipse, point }
 import random
 import ./figures { arch, needle }
 import ./model
@@ -27,6 +27,13 @@ test "a sliver is measured from the last cut that was kept, and from the end" {
   kept: List<Int> = if from == 0.0 { [2, 4] } else if from == 100.0 { [0, 2, 4] } else { [0, 2] }
   expect joints(arc.cut_at(distances.reversed()))
     == kept.map(index => arc.point_at_distance(distances[index]))
+}
+
+test "an arc that's shorter than its tolerance can't be cut or measured along" {
+  arc = Arc(Ellipse.circle(point(0, 0), 1e16), 1, -1e-14)
+  expect arc.length().is_near(100, 1e-11) and arc.ellipse.tolerance() == 1000.0
+  expect arc.cut_at([25.0, 50.0, 75.0]) == [arc]
+  expect arc.distance_along(arc.end) == 0.0
 }
 
 test "ten thousand cuts lose nothing" {

@@ -10,5 +10,8 @@ pub fn dome(x: F64 = 0.0) -> Arc { Arc(Ellipse.circle(point(x, 0), 5), 0, pi) }
 // It runs out along its lower side to the tip at (1, 1), and farther back along its upper side.
 pub fn needle() -> Arc { Arc(Ellipse(point(0, 1), 1, 1e-20), -1, 2.5) }
 
+// Its tips are at (1, 1) and (1, -1).
+pub fn upright_needle() -> Ellipse { Ellipse(point(1, 0), 1e-20, 1) }
+
 pub fn upright(x: F64) -> Line { Line(point(x, 0), point(0, 1)) }
 pub fn level(y: F64) -> Line { Line(point(0, y), point(1, 0)) }

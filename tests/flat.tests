@@ -3,6 +3,7 @@
 import conics { Arc, Ellipse, EndpointArc, Point, Transform, point }
 import math { tau }
 import random { Rng }
+import ./figures { upright_needle }
 import ./model
 import ./samples {
   any_arc_meeting, any_sized_arc, between, distance, distance_to_path, out_and_back, power_of_ten,
@@ -60,6 +61,11 @@ test "an arc round a needle's tip keeps its tip" {
 
 expect Arc(needle(), 0, tau).to_endpoints() == :flat([point(1, 1), point(-1, 1), point(1, 1)])
 expect Arc(needle(), 0, 0).to_endpoints() == :point(point(1, 1))
+
+test "a whole turn of an upright needle keeps both tips" {
+  expect Arc(upright_needle(), 0, tau).to_endpoints()
+    == :flat([point(1, 0), point(1, 1), point(1, -1), point(1, 0)])
+}
 
 test "an arc of a tilted needle grows no spike" {
   ends = [point(138.50756, 121.03677), point(103.10389, 101.69566)]

@@ -3,6 +3,7 @@
 import conics { Arc, Ellipse, Line, Point, Transform, point }
 import math { pi, tau }
 import random { Rng }
+import ./figures { upright_needle }
 import ./model
 import ./samples { any_angle, any_point, any_sign, between, distance, is_at, power_of_ten }
 
@@ -19,6 +20,14 @@ test "one side of a needle has one tangent from a point, which heads the way tha
   (from, touch) = each((0.0, 0.0), (2.0, 0.5))
   [only] = arc.tangents_from(point(from, 1)) else panic("not just one")
   expect is_level_at(only, touch, way)
+}
+
+test "one side of an upright needle has one tangent from beyond its tip" {
+  side = Arc(upright_needle(), -pi / 2.0, pi)
+  expect side.length().is_near(2, 2e-15)
+  (arc, way) = each((side, 1.0), (side.reversed(), -1.0))
+  [only] = arc.tangents_from(point(1, 2)) else panic("not just one")
+  expect is_at(only.point, 1, 0.5) and is_at(only.direction, 0, way)
 }
 
 test "a whole needle has a tangent each way" {

@@ -3,7 +3,7 @@
 import conics { Arc, Ellipse, Transform, point, svg_path }
 import math { pi, tau }
 import ./drawing { drawn_by, follows, limit_for }
-import ./figures { dome, needle }
+import ./figures { dome, needle, upright_needle }
 import ./samples { out_and_back }
 
 fn slope(rotation: F64 = 0.0) -> Arc { Arc(Ellipse(point(0, 0), 200, 50, rotation), 0, 1) }
@@ -27,6 +27,17 @@ test "a large arc of a tilted ellipse" {
 
 expect svg_path([Arc(dome().ellipse, 0, tau)], 2) == "M 5 0 A 5 5 0 0 1 -5 0 A 5 5 0 0 1 5 0"
 expect svg_path([needle()], 2) == "M 0.54 1 L 1 1 L 0.07 1"
+
+test "an upright needle's path visits its tips in the order that it runs" {
+  whole = Arc(upright_needle(), 0, tau)
+  expect svg_path([whole], 2) == "M 1 0 L 1 1 L 1 -1 L 1 0"
+  expect svg_path([whole.reversed()], 2) == "M 1 0 L 1 -1 L 1 1 L 1 0"
+}
+
+test "an upright ellipse whose width rounds to nothing is drawn as lines through its tips" {
+  whole = Arc(Ellipse(point(0, 0), 0.4, 100), 0, tau)
+  expect svg_path([whole], 0) == "M 0 0 L 0 100 L 0 0 L 0 -100 L 0 0"
+}
 
 test "a move is left out only after an exact joint" {
   expect svg_path([dome(), dome(-10)], 2) == "M 5 0 A 5 5 0 0 1 -5 0 A 5 5 0 0 1 -15 0"

@@ -1,5 +1,5 @@
 import conics { Arc, Ellipse, Point, Transform, point }
-import math { pi }
+import math { pi, tau }
 import random { Rng }
 import ./model
 import ./samples {
@@ -56,6 +56,18 @@ test "a flattened arc runs from its start toward its end" {
   :segment(from, to) = arc.transformed(flatten) else panic("it's flat")
   expect is_at(from, 5, 0) and is_at(to, last, 0)
   expect arc.reversed().transformed(flatten) == :segment(to, from)
+}
+
+test "a flattened arc that doubles back at both ends still has a direction" {
+  (arc, flatten) = (Arc(Ellipse.circle(point(0, 0), 5), -0.5, 4.3), Transform.stretch(1, 0))
+  expect arc.transformed(flatten) == :segment(point(5, 0), point(-5, 0))
+  expect arc.reversed().transformed(flatten) == :segment(point(-5, 0), point(5, 0))
+}
+
+test "a flattened whole turn is its ellipse's segment, whichever way it runs" {
+  whole = Arc(Ellipse.circle(point(0, 0), 5), each(1.0, 0.0, 2e-8), tau)
+  expect each(whole, whole.reversed()).transformed(Transform.stretch(1, 0))
+    == :segment(point(-5, 0), point(5, 0))
 }
 
 test "the image of an arc is the images of its points" (seed: u64, is_flat: Bool) {
