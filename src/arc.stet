@@ -8,6 +8,7 @@ import ./ellipse { Candidate, Contact, Ellipse, EllipseCut, Meeting, Nearest }
 import ./plane { Bounds, Line, Point, Problem, point }
 import ./roots { Sample, rising_root }
 import ./ruler { Ruler }
+import ./tips
 import ./transform { Transform }
 
 // `sweep` is how far the angle changes, and is negative if it falls. The two ends are stored, and

@@ -11,6 +11,7 @@ import ./normals
 import ./plane { Bounds, Line, Point, Problem, direction_at, point }
 import ./roots { Sample, rising_root }
 import ./ruler { Ruler }
+import ./tips
 import ./transform { PrincipalAxes, Transform }
 
 // `rotation` is the angle from the plane's x axis to the ellipse's own, and `axis` is that

@@ -5,7 +5,7 @@
 
 import math { pi }
 import ./plane { Point }
-import ./wide { pi_remainder }
+import ./tips
 
 // Measures from one angle, in one direction.
 pub type Ruler {
@@ -18,9 +18,7 @@ pub type Ruler {
 // The angle is from -pi to pi. `turn` is 1 to measure the way that it grows, or else -1.
 pub fn Ruler.new(axes: Point, start_angle: F64, turn: F64) -> Ruler {
   radii = Radii { major: max(axes.x, axes.y), minor: min(axes.x, axes.y) }
-  first_tip = if axes.x >= axes.y { 0.0 } else { 0.5 }
-  half_turns = (start_angle / pi - first_tip).round() + first_tip
-  start = (start_angle - half_turns * pi - half_turns * pi_remainder) * turn
+  start = tips.past_nearest(axes, start_angle) * turn
   Ruler { radii, start, behind: radii.from_tip(start), quarter: radii.from_tip(pi / 2.0) }
 }
 

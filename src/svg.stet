@@ -7,6 +7,7 @@ import ./arc { Arc, Cut, EndpointArc, Span }
 import ./ellipse { Ellipse }
 import ./hull { Hull }
 import ./plane { Point, Problem, point }
+import ./tips
 import ./wide { Wide }
 
 type Decimals = Int where 0 <= it <= 12

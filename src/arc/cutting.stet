@@ -83,12 +83,27 @@ fn Arc.cuts_on_each_pass(self, place: Point, tolerance: F64) -> List<Cut> {
 internal fn Arc.cuts_through(self, angles: [F64]) -> List<Cut> {
   claim 2 <= result.size <= angles.size + 2 and identical(result[result.size - 1].point, @end)
 
-  var passed = angles
-    .map(angle => Cut { swept: @sweep_to(angle), point: @ellipse.point_at(angle) })
-    .filter(cut => 0.0 < cut.swept < @sweep.abs())
-    .sorted_by(cut => cut.swept)
-  passed.dedup_by(cut => cut.swept)
-  [Cut { swept: 0, point: @start }] + passed + [Cut { swept: @sweep.abs(), point: @end }]
+  [Cut { swept: 0, point: @start }]
+    + @inner_cuts(angles)
+    + [Cut { swept: @sweep.abs(), point: @end }]
+}
+
+// A cut at each of these angles that the arc passes between its ends, in order and without repeats.
+fn Arc.inner_cuts(self, angles: [F64]) -> List<Cut> {
+  claim result.size <= angles.size
+
+  var cuts = angles.filter_map(angle => {
+    swept = @sweep_to(angle)
+    if 0.0 < swept < @sweep.abs() {
+      some(Cut { swept, point: @ellipse.point_at(angle) })
+    } else {
+      none
+    }
+  })
+
+  cuts.sort_by(cut => cut.swept)
+  cuts.dedup_by(cut => cut.swept)
+  cuts
 }
 
 // A cut that's asked for, and its distance along the arc.

@@ -174,9 +174,9 @@ fn Arc.flat_width(self) -> F64 {
 
 internal fn Arc.endpoint_form(self, flat_width: F64) -> EndpointForm {
   if @ellipse.minor_radius() <= flat_width {
-    tips = @tips_between_ends()
-    if tips.is_empty() and @start == @end { return :point(@start) }
-    return :flat([@start] + tips + [@end])
+    passed = @tips_between_ends()
+    if passed.is_empty() and @start == @end { return :point(@start) }
+    return :flat([@start] + passed + [@end])
   }
 
   if @needs_halves() {
@@ -196,11 +196,8 @@ spec fn Arc.has_shape_of(self, form: EndpointArc) -> Bool {
 
 // The tips of the major axis that the arc passes, in order, but for any that's at one of its ends.
 fn Arc.tips_between_ends(self) -> List<Point> {
-  angles = if @ellipse.radius_x >= @ellipse.radius_y { [0.0, pi] } else { [pi / 2.0, -pi / 2.0] }
-  angles
-    .filter(angle => 0.0 < @sweep_to(angle) < @sweep.abs())
-    .sorted_by(angle => @sweep_to(angle))
-    .map(angle => @ellipse.point_at(angle))
+  @inner_cuts(tips.angles(@ellipse.radii()))
+    .map(cut => cut.point)
     .filter(tip => min(plane.norm(tip - @start), plane.norm(tip - @end)) > @ellipse.tolerance())
 }
 

@@ -11,8 +11,7 @@ fn Arc.heading_at(self, angle: F64) -> Point {
 // tip's angle for any angle in that sliver.
 fn Arc.overshot_tip(self, angle: F64) -> F64? {
   if not @ellipse.is_needle() { return none }
-  first_tip = if @ellipse.radius_x >= @ellipse.radius_y { 0.0 } else { 0.5 }
-  tip = ((angle / pi - first_tip).round() + first_tip) * pi
+  tip = tips.nearest(@ellipse.radii(), angle)
   (low, high) = (min(@start_angle, @angle_at(1)), max(@start_angle, @angle_at(1)))
   overshoot = if angle < tip { tip - low } else { high - tip }
   if low <= tip <= high and overshoot <= @sliver() { tip } else { none }

@@ -137,9 +137,8 @@ fn Walk.add_flanks(self, edit stations: List<Station>) -> Bool {
   // The sides of a walker that's thinner than the tolerance touch as one, so one station is enough.
   if @walker.minor_radius() <= @tolerance and not stations.all(Station.is_clear) { return false }
 
-  first = if @walker.radius_x < @walker.radius_y { 0.0 } else { 0.5 * pi }
   var has_added = false
-  for vertex in [first, first + pi] {
+  for vertex in tips.flank_angles(@walker.radii()) {
     // The true gap is at least this, which is quicker to find.
     if @height(vertex).value.abs() * @host.minor_radius() > 2.0 * @tolerance { continue }
     if @add_flank(edit stations, vertex) { has_added = true }
@@ -152,8 +151,7 @@ fn Walk.add_flanks(self, edit stations: List<Station>) -> Bool {
 fn Walk.add_host_tips(self, edit stations: List<Station>) {
   claim stations.count(Station.is_clear) == (old stations).count(Station.is_clear)
 
-  first = if @host.radius_x < @host.radius_y { 0.5 * pi } else { 0.0 }
-  for vertex in [first, first + pi] {
+  for vertex in tips.angles(@host.radii()) {
     tip = @host.point_at(vertex)
     if @walker.least_gap_to(tip) > 2.0 * @tolerance { continue }
     if @add_flank(edit stations, @walker.nearest_foot(tip)) { return }

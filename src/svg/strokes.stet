@@ -52,15 +52,16 @@ fn gap_of_halves(whole: Arc, first: EndpointArc, second: EndpointArc, places: De
 // Between two neighbors among these angles, either an `A` or an `L` is always near enough.
 //
 // An `A` that ends beside a thin tip can overshoot it. So each tip has a shoulder on either side,
-// up to which a line is within three quarters of the allowance. Each flank is then cut into twelve,
-// which is too short for a rounded rotation to bend by much.
+// up to which a line is within three quarters of the allowance. The rest of each side is then cut
+// into twelve, which is too short for a rounded rotation to bend by much.
 fn joint_angles(ellipse: Ellipse, allowed: F64) -> List<F64> {
   claim result.size == 28
 
-  tip = if ellipse.radius_x >= ellipse.radius_y { 0.0 } else { -pi / 2.0 }
+  [one_tip, other_tip] = tips.angles(ellipse.radii())
+  tip = min(one_tip, other_tip)
   shoulder = min(3.0 * allowed / ellipse.minor_radius(), pi / 2.0)
-  flank = List.filled_by(13, index => tip + shoulder + (pi - 2.0 * shoulder) * F64(index) / 12.0)
-  side = [tip] + flank
+  joints = List.filled_by(13, index => tip + shoulder + (pi - 2.0 * shoulder) * F64(index) / 12.0)
+  side = [tip] + joints
   side + side.map(angle => angle + pi)
 }
 
