@@ -2,6 +2,24 @@
 
 part of arc
 
+// A point of an arc, and how far the arc has swept to get there.
+internal data Cut { swept: F64, point: Point }
+internal data Span { from: Cut, to: Cut }
+
+internal fn Arc.start_cut(self) -> Cut { Cut { swept: 0, point: @start } }
+internal fn Arc.end_cut(self) -> Cut { Cut { swept: @sweep.abs(), point: @end } }
+
+// Its ends are exactly the two cuts' points.
+internal fn Arc.piece(self, span: Span) -> Arc {
+  Arc {
+    ..self,
+    start_angle: plane.principal_angle(@start_angle + span.from.swept * @turn()),
+    sweep: (span.to.swept - span.from.swept) * @turn(),
+    start: span.from.point,
+    end: span.to.point,
+  }
+}
+
 // The distances may be in any order, and each joint is exactly `point_at_distance` of one. A cut is
 // dropped if it's within the tolerance of an end, or of the last cut kept.
 pub fn Arc.cut_at(self, distances: [F64]) -> List<Arc> fails Problem {
@@ -44,6 +62,7 @@ spec fn is_chain_on(ellipse: Ellipse, pieces: [Arc]) -> Bool {
     and every index in 1..pieces.size { identical(pieces[index].start, pieces[index - 1].end) }
 }
 
+// Where another arc meets this one. `joints` has the ends of either that are on both.
 fn Arc.cuts_by(self, other: Arc, joints: [Point], tolerance: F64) -> List<Cut> {
   match @common_with(other, joints, tolerance) {
     :contacts(contacts) => contacts.flat_map(contact => {
@@ -75,6 +94,7 @@ fn Arc.cuts_for(self, contact: Contact, tolerance: F64) -> List<Cut> {
   }
 }
 
+// One cut for each side of the ellipse that passes a place, so two on a needle.
 fn Arc.cuts_on_each_pass(self, place: Point, tolerance: F64) -> List<Cut> {
   @ellipse.passes(place, tolerance).map(angle => Cut { swept: @sweep_to(angle), point: place })
 }
@@ -83,9 +103,7 @@ fn Arc.cuts_on_each_pass(self, place: Point, tolerance: F64) -> List<Cut> {
 internal fn Arc.cuts_through(self, angles: [F64]) -> List<Cut> {
   claim 2 <= result.size <= angles.size + 2 and identical(result[result.size - 1].point, @end)
 
-  [Cut { swept: 0, point: @start }]
-    + @inner_cuts(angles)
-    + [Cut { swept: @sweep.abs(), point: @end }]
+  [@start_cut()] + @inner_cuts(angles) + [@end_cut()]
 }
 
 // A cut at each of these angles that the arc passes between its ends, in order and without repeats.
@@ -122,7 +140,7 @@ fn Arc.split(self, marks: [Mark], tolerance: F64) -> List<Arc> {
   claim if result.size == 1 { identical(result[0], self) }
 
   length = @length()
-  var pieces = List<Arc>(), last = Mark { distance: 0, cut: Cut { swept: 0, point: @start } }
+  var pieces = List<Arc>(), last = Mark { distance: 0, cut: @start_cut() }
   for mark in marks.sorted_by(mark => mark.distance) {
     if mark.distance - last.distance <= tolerance or length - mark.distance <= tolerance {
       continue
@@ -133,6 +151,6 @@ fn Arc.split(self, marks: [Mark], tolerance: F64) -> List<Arc> {
   }
 
   if pieces.is_empty() { return [self] }
-  pieces.push(@piece(Span { from: last.cut, to: Cut { swept: @sweep.abs(), point: @end } }))
+  pieces.push(@piece(Span { from: last.cut, to: @end_cut() }))
   pieces
 }

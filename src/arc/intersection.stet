@@ -97,26 +97,12 @@ fn Arc.has_length(self, tolerance: F64) -> Bool {
   })
 }
 
-// A point of an arc, and how far the arc has swept to get there.
-internal data Cut { swept: F64, point: Point }
-internal data Span { from: Cut, to: Cut }
-
-internal fn Arc.piece(self, span: Span) -> Arc {
-  Arc {
-    ..self,
-    start_angle: plane.principal_angle(@start_angle + span.from.swept * @turn()),
-    sweep: (span.to.swept - span.from.swept) * @turn(),
-    start: span.from.point,
-    end: span.to.point,
-  }
-}
-
-// Between one cut and the next, this arc is either all on the other or all off it.
+// Between one border and the next, this arc is either all on the other or all off it.
 fn Arc.spans_on(self, other: Arc, tolerance: F64) -> List<Span> {
-  (start, end) = (Cut { swept: 0, point: @start }, Cut { swept: @sweep.abs(), point: @end })
-  cuts = [other.start, other.end].flat_map(place => @cuts_at(place, tolerance))
+  (start, end) = (@start_cut(), @end_cut())
+  borders = [other.start, other.end].flat_map(place => @overlap_borders(place, tolerance))
   var spans = List<Span>(), from = start
-  for to in cuts.sorted_by(cut => cut.swept) + [end] {
+  for to in borders.sorted_by(cut => cut.swept) + [end] {
     if other.includes(@piece(Span { from, to }).point_at(0.5), tolerance / 2.0) {
       if edit spans.last() is some(last) and last.to == from {
         last.to = to
@@ -140,11 +126,15 @@ fn Arc.spans_on(self, other: Arc, tolerance: F64) -> List<Span> {
   spans
 }
 
-// Where the arc passes through a point of its ellipse. A needle does that once on each side.
-fn Arc.cuts_at(self, place: Point, tolerance: F64) -> List<Cut> {
+// Where an overlap could begin or end, given an end of the other arc.
+//
+// This takes every foot that's beside the place, where `cuts_on_each_pass` takes one for each side.
+// So it may also take a tip between the sides, or the far end of a speck. A spare border only has
+// `spans_on` look at one more span, but a spare cut could become a joint.
+fn Arc.overlap_borders(self, place: Point, tolerance: F64) -> List<Cut> {
   margin = @ellipse.gap_to(place) + tolerance
-  passes =
-    @ellipse.feet(place).filter(angle => plane.norm(@ellipse.point_at(angle) - place) <= margin)
-  cuts = passes.map(angle => Cut { swept: @sweep_to(angle), point: place })
-  cuts.filter(cut => cut.swept < @sweep.abs())
+  @ellipse.feet(place)
+    .filter(angle => plane.norm(@ellipse.point_at(angle) - place) <= margin)
+    .map(angle => Cut { swept: @sweep_to(angle), point: place })
+    .filter(cut => cut.swept < @sweep.abs())
 }

@@ -42,8 +42,8 @@ fn gap(piece: Arc, stroke: Command, places: Decimals) -> F64 {
 // each also has to be within nearly two allowances of its own half.
 fn gap_of_halves(whole: Arc, first: EndpointArc, second: EndpointArc, places: Decimals) -> F64 {
   middle = Cut { swept: whole.sweep.abs() / 2.0, point: first.end }
-  before = whole.piece(Span { from: Cut { swept: 0, point: whole.start }, to: middle })
-  after = whole.piece(Span { from: middle, to: Cut { swept: whole.sweep.abs(), point: whole.end } })
+  before = whole.piece(Span { from: whole.start_cut(), to: middle })
+  after = whole.piece(Span { from: middle, to: whole.end_cut() })
   apart = max(gap(before, :arc(first), places), gap(after, :arc(second), places))
   parts = [drawn_arc(first, places), drawn_arc(second, places)]
   max(Hull.of_arc(whole).gap_to(parts, whole.ellipse.axis), apart / 1.8)
