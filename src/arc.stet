@@ -67,10 +67,10 @@ pub fn Arc.bounds(self) -> Bounds {
   rightmost = plane.angle_of(point(first.x, second.x))
   topmost = plane.angle_of(point(first.y, second.y))
   var bounds = Bounds { min: @start.min(@end), max: @start.max(@end) }
-  if @covers(rightmost) { bounds.max.x = max(bounds.max.x, whole.max.x) }
-  if @covers(rightmost + pi) { bounds.min.x = min(bounds.min.x, whole.min.x) }
-  if @covers(topmost) { bounds.max.y = max(bounds.max.y, whole.max.y) }
-  if @covers(topmost + pi) { bounds.min.y = min(bounds.min.y, whole.min.y) }
+  if @covers_angle(rightmost) { bounds.max.x = max(bounds.max.x, whole.max.x) }
+  if @covers_angle(rightmost + pi) { bounds.min.x = min(bounds.min.x, whole.min.x) }
+  if @covers_angle(topmost) { bounds.max.y = max(bounds.max.y, whole.max.y) }
+  if @covers_angle(topmost + pi) { bounds.min.y = min(bounds.min.y, whole.min.y) }
   bounds
 }
 
@@ -91,4 +91,5 @@ fn Arc.turn(self) -> F64 {
 // How far the arc would have to sweep to reach an angle, from 0 up to one turn.
 fn Arc.sweep_to(self, angle: F64) -> F64 { ((angle - @start_angle) * @turn()).floor_mod(tau) }
 
-fn Arc.covers(self, angle: F64) -> Bool { @sweep_to(angle) <= @sweep.abs() }
+// This allows for no rounding, and tells a needle's two sides apart.
+fn Arc.covers_angle(self, angle: F64) -> Bool { @sweep_to(angle) <= @sweep.abs() }

@@ -24,8 +24,8 @@ pub fn Arc.transformed(self, change: Transform) -> ArcImage fails Problem {
       :arc(Arc { ellipse, start_angle, sweep: @sweep * axes.minor.sign(), start, end })
     }
     :segment(back, front) if start == end => {
-      from = if @covers(axes.phase + pi) { back } else { start }
-      to = if @covers(axes.phase) { front } else { end }
+      from = if @covers_angle(axes.phase + pi) { back } else { start }
+      to = if @covers_angle(axes.phase) { front } else { end }
       if from == to { :point(from) } else { :segment(from, to) }
     }
     :segment(back, front) => {

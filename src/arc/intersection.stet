@@ -30,11 +30,11 @@ fn Arc.common_with(self, other: Arc, joints: [Point], tolerance: F64) -> Common 
   (walker, host) = if @ellipse.walks_round(other.ellipse) { (self, other) } else { (other, self) }
   match walker.ellipse.encounter(host.ellipse, tolerance) {
     :meets(all) => :contacts(
-      walker.restrict(all, joints, tolerance, position => host.includes(position, tolerance))
+      walker.restrict(all, joints, tolerance, position => host.passes_point(position, tolerance))
     )
     :same => {
       pieces = @pieces_on(other, tolerance)
-      lone = joints.filter(joint => not pieces.any(piece => piece.includes(joint, tolerance)))
+      lone = joints.filter(joint => not pieces.any(piece => piece.passes_point(joint, tolerance)))
       :parts(pieces, lone)
     }
     // The gap is only measured at a few places, and a joint is a meeting whatever those show.
@@ -103,7 +103,7 @@ fn Arc.spans_on(self, other: Arc, tolerance: F64) -> List<Span> {
   borders = [other.start, other.end].flat_map(place => @overlap_borders(place, tolerance))
   var spans = List<Span>(), from = start
   for to in borders.sorted_by(cut => cut.swept) + [end] {
-    if other.includes(@piece(Span { from, to }).point_at(0.5), tolerance / 2.0) {
+    if other.passes_point(@piece(Span { from, to }).point_at(0.5), tolerance / 2.0) {
       if edit spans.last() is some(last) and last.to == from {
         last.to = to
       } else {

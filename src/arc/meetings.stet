@@ -48,7 +48,8 @@ fn Arc.restrict(
     choices = [(contact.meeting, contact.angle)]
       + contact.others.map(angle => (moved_to(contact.meeting, @ellipse.point_at(angle)), angle))
     (kept, kept_angle) = try choices.first_where(
-      ((meeting, angle)) => @has(meeting, angle, tolerance) and is_on_other(meeting.point())
+      ((meeting, angle)) => @keeps_meeting(meeting, angle, tolerance)
+        and is_on_other(meeting.point())
     )
     some(Contact { meeting: kept, angle: kept_angle })
   })
@@ -58,16 +59,17 @@ fn Arc.restrict(
 fn Arc.nearest_angle(self, target: Point) -> F64 {
   if target == @start { return @start_angle }
   if target == @end { return @angle_at(1) }
-  angles = @ellipse.feet(target).filter(angle => @covers(angle)) + [@start_angle, @angle_at(1)]
+  angles =
+    @ellipse.feet(target).filter(angle => @covers_angle(angle)) + [@start_angle, @angle_at(1)]
   angles.min_by(angle => plane.norm(@ellipse.point_at(angle) - target))
     else panic("the ends are candidates")
 }
 
 // The two sides of a needle touch as one, but each has its own crossing. So a crossing has to be on
 // the arc, or within the tolerance of an end by way of the outline.
-fn Arc.has(self, meeting: Meeting, angle: F64, tolerance: F64) -> Bool {
-  if meeting is :touching(position) { return @includes(position, tolerance) }
-  @covers(angle) or [0.0, 1.0].any(fraction => {
+fn Arc.keeps_meeting(self, meeting: Meeting, angle: F64, tolerance: F64) -> Bool {
+  if meeting is :touching(position) { return @passes_point(position, tolerance) }
+  @covers_angle(angle) or [0.0, 1.0].any(fraction => {
     halfway = angle + plane.principal_angle(@angle_at(fraction) - angle) / 2.0
     [meeting.point(), @ellipse.point_at(halfway)].all(
       place => plane.norm(place - @point_at(fraction)) <= tolerance
@@ -82,8 +84,9 @@ fn moved_to(meeting: Meeting, position: Point) -> Meeting {
   }
 }
 
-// Whether a point on the ellipse, or just beside it, belongs to this part of it.
-fn Arc.includes(self, position: Point, tolerance: F64) -> Bool {
-  if @covers(@ellipse.nearest_foot(position)) { return true }
+// Whether the arc comes within the tolerance of a point that's on its ellipse, or just beside it.
+// Unlike `covers_angle`, this goes by position, so either side of a needle will do.
+fn Arc.passes_point(self, position: Point, tolerance: F64) -> Bool {
+  if @covers_angle(@ellipse.nearest_foot(position)) { return true }
   @gap_to(position) <= @ellipse.gap_to(position) + tolerance
 }

@@ -21,7 +21,8 @@ fn Arc.gap_to(self, target: Point) -> F64 {
 }
 
 fn Arc.candidates(self, target: Point) -> List<Candidate> {
-  feet = @ellipse.feet(target).filter(angle => @covers(angle)).sorted_by(angle => @sweep_to(angle))
+  feet =
+    @ellipse.feet(target).filter(angle => @covers_angle(angle)).sorted_by(angle => @sweep_to(angle))
   var candidates: List<Candidate> = [Candidate { point: @start, is_end: true }]
   for angle in feet {
     candidates.push(Candidate { point: @ellipse.point_at(angle) })

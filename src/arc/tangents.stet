@@ -49,7 +49,7 @@ fn Arc.has_tangent(self, tangent: Line, angle: F64, tolerance: F64) -> Bool {
   ends = [(@start, @start_angle + inward), (@end, @angle_at(1) - inward)].filter(
     ((end, _)) => plane.norm(end - tangent.point) <= tolerance
   )
-  if @covers(angle) and (ends.is_empty() or not @ellipse.is_needle()) { return true }
+  if @covers_angle(angle) and (ends.is_empty() or not @ellipse.is_needle()) { return true }
   ends.any(((_, beside)) => tangent.direction.dot(@heading_at(beside)) >= -1e-9)
 }
 
