@@ -9,7 +9,7 @@ import ./plane { Bounds, Line, Point, Problem, point }
 import ./roots { Sample, rising_root }
 import ./ruler { Ruler }
 import ./tips
-import ./transform { Transform }
+import ./transform { PrincipalAxes, Transform }
 
 // `sweep` is how far the angle changes, and is negative if it falls. The two ends are stored, and
 // not worked out from the angles, so that arcs which were joined stay joined to the last bit.
@@ -93,3 +93,8 @@ fn Arc.sweep_to(self, angle: F64) -> F64 { ((angle - @start_angle) * @turn()).fl
 
 // This allows for no rounding, and tells a needle's two sides apart.
 fn Arc.covers_angle(self, angle: F64) -> Bool { @sweep_to(angle) <= @sweep.abs() }
+
+// Whether the arc sweeps more than `margin` both before an angle and after it.
+fn Arc.covers_with_margin(self, angle: F64, margin: F64) -> Bool {
+  margin < @sweep_to(angle) < @sweep.abs() - margin
+}
