@@ -4,7 +4,7 @@ part arc/cutting, arc/distances, arc/endpoints
 part arc/image, arc/intersection, arc/meetings, arc/nearest, arc/ring, arc/tangents
 
 import math { pi, tau }
-import ./ellipse { Candidate, Contact, Ellipse, EllipseCut, Meeting, Nearest }
+import ./ellipse { Candidate, Contact, Ellipse, EllipseCut, Meeting, Nearest, Touch }
 import ./plane { Bounds, Line, Point, Problem, point }
 import ./roots { Sample, rising_root }
 import ./ruler { Ruler }

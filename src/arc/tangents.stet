@@ -27,46 +27,69 @@ fn Arc.sliver(self) -> F64 {
 // direction is the way that the arc runs.
 pub fn Arc.tangents_from(self, viewer: Point) -> List<Line> fails Problem {
   tolerance = @tolerance()
-  touches = @ellipse.touches_from(viewer, tolerance)
-  touches.filter_map(touch => {
-    tangent = plane.line_along(touch.tangent.point, touch.tangent.direction * @turn())
-    if @has_tangent(tangent, touch.angle, tolerance) { return some(tangent) }
-    if touches.size == 1 {
-      @tangent_beside(tangent.point, tolerance)
-    } else {
-      @end_tangent_for(tangent, viewer, tolerance)
-    }
-  })
+  match @ellipse.touches_from(viewer, tolerance) {
+    :inside => []
+    :on_outline(only) => [only].filter_map(touch => @tangent_from_outline(touch, tolerance))
+    :outside(first, second) =>
+      [first, second].filter_map(touch => @tangent_from_outside(viewer, touch, tolerance))
+  }
 }
 
-// Whether a tangent of the ellipse is the arc's. One at an end also mustn't head against the arc
-// beside that end. A tip's is square to that, but for rounding.
-fn Arc.has_tangent(self, tangent: Line, angle: F64, tolerance: F64) -> Bool {
-  (size, sliver) = (@sweep.abs(), @sliver())
-  if sliver < @sweep_to(angle) < size - sliver { return true }
+// A viewer on the outline may count as on the arc though the arc runs along the other side. It
+// then sees that side's tangent.
+fn Arc.tangent_from_outline(self, touch: Touch, tolerance: F64) -> Line? {
+  tangent = @oriented(touch.tangent)
+  if @keeps_tangent(tangent, touch.angle, tolerance) { return tangent }
 
-  inward = min(2.0 * sliver, size / 2.0) * @turn()
-  ends = [(@start, @start_angle + inward), (@end, @angle_at(1) - inward)].filter(
-    ((end, _)) => plane.norm(end - tangent.point) <= tolerance
-  )
-  if @covers_angle(angle) and (ends.is_empty() or not @ellipse.is_needle()) { return true }
-  ends.any(((_, beside)) => tangent.direction.dot(@heading_at(beside)) >= -1e-9)
-}
-
-// A point of the ellipse may count as on the arc though the arc runs along the other side.
-fn Arc.tangent_beside(self, place: Point, tolerance: F64) -> Line? {
-  if @gap_to(place) > tolerance { return none }
-  swept = @sweep_to(@nearest_angle(place))
+  if @gap_to(tangent.point) > tolerance { return none }
+  swept = @sweep_to(@nearest_angle(tangent.point))
   @tangent_at(if swept < @sweep.abs() { swept / @sweep.abs() } else { 1.0 })
 }
 
-// Where the curve is flat, rounding can slide a tangent well past an end. The end's own tangent
-// stands in for it, if that passes through the viewer on the same side of where it touches.
-fn Arc.end_tangent_for(self, tangent: Line, viewer: Point, tolerance: F64) -> Line? {
+// Where the curve is flat, rounding can slide a tangent from outside well past an end. The end's
+// own stands in for it, if that passes through the viewer on the same side of where it touches.
+fn Arc.tangent_from_outside(self, viewer: Point, touch: Touch, tolerance: F64) -> Line? {
+  tangent = @oriented(touch.tangent)
+  if @keeps_tangent(tangent, touch.angle, tolerance) { return tangent }
+
   margin = max(tolerance, viewer.max_abs_component() * plane.relative_tolerance) / 2.0
   way = tangent.direction.dot(viewer - tangent.point).sign()
   [@tangent_at(0), @tangent_at(1)].first_where(end => {
     seen = plane.resolve(viewer - end.point, end.direction)
     seen.x * way > 0.0 and seen.y.abs() <= margin
   })
+}
+
+// Points one of the ellipse's tangents the way that the arc turns.
+fn Arc.oriented(self, tangent: Line) -> Line {
+  plane.line_along(tangent.point, tangent.direction * @turn())
+}
+
+// Whether a tangent of the ellipse is the arc's. That goes by its angle, except just past an end,
+// and on either side of a needle's end. There it goes by the way that it heads.
+fn Arc.keeps_tangent(self, tangent: Line, angle: F64, tolerance: F64) -> Bool {
+  sliver = @sliver()
+  if @covers_with_margin(angle, sliver) { return true }
+
+  ends = @ends_near(tangent.point, sliver, tolerance)
+  is_at_needle_end = not ends.is_empty() and @ellipse.is_needle()
+  if @covers_angle(angle) and not is_at_needle_end { return true }
+  ends.any(end => @heads_along(tangent, end.inner_angle))
+}
+
+// An end of an arc, and an angle that's far enough in from it to be out of any tip's sliver.
+data End { point: Point, inner_angle: F64 }
+
+fn Arc.ends_near(self, place: Point, sliver: F64, tolerance: F64) -> List<End> {
+  inward = min(2.0 * sliver, @sweep.abs() / 2.0) * @turn()
+  first = End { point: @start, inner_angle: @start_angle + inward }
+  last = End { point: @end, inner_angle: @angle_at(1) - inward }
+  [first, last].filter(end => plane.norm(end.point - place) <= tolerance)
+}
+
+// A tip's tangent is square to the arc beside it, and rounding can lean it back by this much.
+const most_backward_lean = 1e-9
+
+fn Arc.heads_along(self, tangent: Line, angle: F64) -> Bool {
+  tangent.direction.dot(@heading_at(angle)) >= -most_backward_lean
 }

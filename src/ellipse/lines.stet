@@ -11,27 +11,33 @@ pub type Tangents =
 // The tangents that pass through a point.
 pub fn Ellipse.tangents_from(self, viewer: Point) -> Tangents fails Problem {
   match @touches_from(viewer, @tolerance()) {
-    [] => :inside
-    [only] => :on_outline(only.tangent)
-    [first, second, ..] => :outside(first.tangent, second.tangent)
+    :inside => :inside
+    :on_outline(only) => :on_outline(only.tangent)
+    :outside(first, second) => :outside(first.tangent, second.tangent)
   }
 }
 
 // A tangent and the angle where it touches, which tells a needle's two sides apart.
 internal data Touch { tangent: Line, angle: F64 }
 
-// There's none from inside, one from the outline, and two from outside.
-internal fn Ellipse.touches_from(self, viewer: Point, tolerance: F64) -> List<Touch> fails Problem {
+// As `Tangents`, but with their angles.
+internal type Touches = inside | on_outline(Touch) | outside(Touch, Touch)
+
+internal fn Ellipse.touches_from(self, viewer: Point, tolerance: F64) -> Touches fails Problem {
   if @distance_to(viewer) <= tolerance {
     angle = @nearest_foot(viewer)
-    return [Touch { tangent: @tangent_at(angle), angle }]
+    return :on_outline(Touch { tangent: @tangent_at(angle), angle })
   }
 
   shrunk = @shrink(viewer - @center)
   length = plane.norm(shrunk)
-  if length <= 1.0 { return [] }
+  if length <= 1.0 { return :inside }
   (left, right) = chord_ends(shrunk / length, 1.0 / length)
-  [left, right].map(end => Touch { tangent: @tangent_toward(end), angle: plane.angle_of(end) })
+  :outside(@touch_toward(left), @touch_toward(right))
+}
+
+fn Ellipse.touch_toward(self, on_circle: Point) -> Touch {
+  Touch { tangent: @tangent_toward(on_circle), angle: plane.angle_of(on_circle) }
 }
 
 // A point that two curves share. Where they're touching, neither passes to the other's other side.
