@@ -129,7 +129,7 @@ pub type EndpointForm =
   | point(Point)  // The arc has no length.
 
 pub fn Arc.to_endpoints(self) -> EndpointForm {
-  // A path that's written out has no break in it.
+  // Every form keeps the arc's exact ends, so arcs that were joined stay joined.
   claim match result {
     :single(whole) => identical((whole.start, whole.end), (@start, @end))
       and @has_shape_of(whole)
@@ -161,9 +161,10 @@ pub fn Arc.to_endpoints(self) -> EndpointForm {
   @endpoint_form(@flat_width())
 }
 
-// The largest minor radius that's `flat`. An ellipse's tolerance is hundreds of times the rounding
-// at an arc's ends, but an arc's own is only four times, so that needs a wider margin. Past the
-// square root, going flat would move a quarter turn farther than its rounded ends do.
+// The largest minor radius that `to_endpoints` calls `flat`. An ellipse's tolerance is hundreds of
+// times the rounding at an arc's ends, but an arc's own is only four times, so that needs a wider
+// margin. Past the square root, going flat would move a quarter turn farther than its rounded ends
+// do.
 fn Arc.flat_width(self) -> F64 {
   claim if @tolerance() == @ellipse.tolerance() { result == @tolerance() }
 
@@ -172,8 +173,9 @@ fn Arc.flat_width(self) -> F64 {
   if @ellipse.tolerance() < tolerance < wider { wider } else { tolerance }
 }
 
-internal fn Arc.endpoint_form(self, flat_width: F64) -> EndpointForm {
-  if @ellipse.minor_radius() <= flat_width {
+// It's `flat` up to the given minor radius, which differs between `to_endpoints` and a path.
+internal fn Arc.endpoint_form(self, flat_up_to: F64) -> EndpointForm {
+  if @ellipse.minor_radius() <= flat_up_to {
     passed = @tips_between_ends()
     if passed.is_empty() and @start == @end { return :point(@start) }
     return :flat([@start] + passed + [@end])

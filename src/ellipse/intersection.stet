@@ -2,8 +2,12 @@
 //
 // One of them, the walker, is traced in coordinates where the other, the host, is the unit circle.
 // Its distance from the origin has at most four turning points there. Between two of those it can
-// cross the host only once, and it can only touch the host at one of them. So the side that each
-// turning point is on settles how many meetings there are, and of what kind, before any is located.
+// cross the host only once, and it can only touch the host at one of them. So with no tolerance,
+// the side that each turning point is on would settle how many meetings there are, and their kinds.
+//
+// But the tolerance is a distance in the plane, and a thin host's coordinates distort it. So the
+// walk also stops at some tips and flanks. All of its stops are called stations, and their sides
+// settle the meetings before any is located.
 
 part of ellipse
 
@@ -58,7 +62,7 @@ type Walk {
 type Side = inside | on_outline | outside
 
 // An angle on the walker, and the side of the host that its point is on.
-type Station { angle: F64, side: Side, is_flank: Bool = false }
+type Station { angle: F64, side: Side, is_turning_point: Bool = false }
 
 fn Station.is_clear(self) -> Bool { @side is not :on_outline }
 
@@ -99,23 +103,30 @@ fn Walk.outcome(self) -> Encounter {
   if stations[0].side is :inside { :inside } else { :apart }
 }
 
-// Their angles rise, and span no more than a turn.
+// Two ellipses meet at most this many times, and each clear station could begin a meeting.
+const most_meetings = 4
+
+// The turning points, and up to four corrections. Their angles rise, and span no more than a turn.
 fn Walk.stations(self) -> List<Station> {
   claim result.count(Station.is_clear) <= 4
 
   turns = @turning_angles()
-  var stations = turns.map(angle => @station(angle))
-  @add_tips(edit stations, turns.size)
+  var stations = turns.map(angle => Station { ..@station(angle), is_turning_point: true })
 
-  // A flank that's on the outline can leave a tip between two stretches that are.
-  if @add_flanks(edit stations) { @add_tips(edit stations, 4) }
+  // At first a tip only counts in place of a turning point that's on the outline.
+  @add_walker_tips(edit stations, turns.size)
+
+  // A flank that's on the outline can leave a tip between two stretches that are. That tip stands
+  // for no turning point, so only the count of meetings limits it.
+  if @add_flanks(edit stations) { @add_walker_tips(edit stations, most_meetings) }
   if stations.all(Station.is_clear) { @add_host_tips(edit stations) }
   stations
 }
 
 // A thin host's coordinates hide distances along it. So a turning point can be on the outline while
-// a tip beside it is well clear, and then the tip has to count in its place.
-fn Walk.add_tips(self, edit stations: List<Station>, most_clear: Int) {
+// a tip beside it is well clear, and then the tip has to count in its place. This stops once
+// `most_clear` stations are clear.
+fn Walk.add_walker_tips(self, edit stations: List<Station>, most_clear: Int) {
   claim stations.count(Station.is_clear) <= max((old stations).count(Station.is_clear), most_clear)
 
   for vertex in vertex_angles {
@@ -141,7 +152,7 @@ fn Walk.add_flanks(self, edit stations: List<Station>) -> Bool {
   for vertex in tips.flank_angles(@walker.radii()) {
     // The true gap is at least this, which is quicker to find.
     if @height(vertex).value.abs() * @host.minor_radius() > 2.0 * @tolerance { continue }
-    if @add_flank(edit stations, vertex) { has_added = true }
+    if @add_if_on_outline(edit stations, vertex) { has_added = true }
   }
 
   has_added
@@ -154,17 +165,17 @@ fn Walk.add_host_tips(self, edit stations: List<Station>) {
   for vertex in tips.angles(@host.radii()) {
     tip = @host.point_at(vertex)
     if @walker.least_gap_to(tip) > 2.0 * @tolerance { continue }
-    if @add_flank(edit stations, @walker.nearest_foot(tip)) { return }
+    if @add_if_on_outline(edit stations, @walker.nearest_foot(tip)) { return }
   }
 }
 
-// Adds a station only if it's on the outline, and returns whether it was.
-fn Walk.add_flank(self, edit stations: List<Station>, angle: F64) -> Bool {
+// Returns whether it added a station.
+fn Walk.add_if_on_outline(self, edit stations: List<Station>, angle: F64) -> Bool {
   claim stations.count(Station.is_clear) == (old stations).count(Station.is_clear)
 
-  flank = Station { ..@station(stations[0].next_pass(angle)), is_flank: true }
-  if flank.is_clear() { return false }
-  stations.insert(stations.partition_point(station => station.angle <= flank.angle), flank)
+  added = @station(stations[0].next_pass(angle))
+  if added.is_clear() { return false }
+  stations.insert(stations.partition_point(station => station.angle <= added.angle), added)
   true
 }
 
@@ -239,9 +250,9 @@ fn Walk.shared_angles(self, stations: [Station]) -> List<F64> {
   angles
 }
 
-// A turning point is where the curves are parallel, so it places a touch better than a flank does.
+// A turning point is where the curves are parallel, so no other station places a touch as well.
 fn touch_angle(stretch: [Station]) -> F64 {
-  turns = stretch.filter(station => not station.is_flank)
+  turns = stretch.filter(station => station.is_turning_point)
   if turns.is_empty() { stretch[0].angle } else { turns[turns.size / 2].angle }
 }
 

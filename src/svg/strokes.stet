@@ -31,7 +31,7 @@ spec fn leads_to(strokes: [Command], end: Point) -> Bool {
 // One step, plus the tolerance. README.md promises twice this, which leaves room for what a
 // measurement misses.
 fn allowance(whole: Arc, places: Decimals) -> F64 {
-  unit(places) * max(1.0, whole.ellipse.major_radius() / 1000.0) + whole.tolerance()
+  resolution(places) * max(1.0, whole.ellipse.major_radius() / 1000.0) + whole.tolerance()
 }
 
 fn gap(piece: Arc, stroke: Command, places: Decimals) -> F64 {
@@ -92,7 +92,8 @@ fn best_stroke(piece: Arc, places: Decimals, allowed: F64) -> (Command, F64) {
 
   (line, curve) =
     (Command.line(piece.end), Command.arc(piece.between(piece.start, piece.end, false)))
-  is_usable = piece.sweep.abs() <= most_sweep and piece.ellipse.minor_radius() >= unit(places) / 2.0
+  is_usable =
+    piece.sweep.abs() <= most_sweep and piece.ellipse.minor_radius() >= resolution(places) / 2.0
   curve_gap = if is_usable { gap(piece, curve, places) } else { F64.infinity() }
   if curve_gap <= allowed { return (curve, curve_gap) }
   line_gap = gap(piece, line, places)
