@@ -2,16 +2,13 @@ import conics { Arc, Ellipse, EndpointArc, Meeting, Point, Transform, point }
 import math { pi, tau }
 import random
 import ./model
+import ./outcomes { arc_image, meetings_of }
 import ./samples {
-  any_angle, any_arc, any_ellipse, any_radius, between, distance, is_at, any_sized_arc, any_point,
-  power_of_ten, out_and_back,
+  any_angle, any_ellipse, between, distance, is_at, any_sized_arc, any_point, power_of_ten,
+  out_and_back,
 }
 
 fn circle(x: F64) -> Ellipse { Ellipse.circle(point(x, 0), 5) }
-
-fn meetings_of(first: Arc, second: Arc) -> List<Meeting> {
-  if first.intersect(second) is :meets(meetings) { meetings } else { [] }
-}
 
 test "arcs meet only where both of them are" {
   upper = Arc(circle(0), 0, pi)
@@ -128,7 +125,7 @@ test "an arc that's warped about one of its ends still meets the original, at an
     }
 
     change = Transform { ..warp, offset: arc.end - warp.apply(arc.end) }
-    :arc(warped) = arc.transformed(change) else panic("it isn't flat")
+    warped = arc_image(arc, change)
     expect arc.intersect(warped) != :apart and warped.intersect(arc) != :apart
   }
 }
@@ -141,7 +138,7 @@ test "thin arcs that are joined just beside their tips meet there" (seed: u64) {
     growth = 1.0 + power_of_ten(edit rng, -6, 0)
     warp = Transform.stretch(growth, growth)
     change = Transform { ..warp, offset: arc.start - warp.apply(arc.start) }
-    :arc(grown) = arc.transformed(change) else panic("it isn't flat")
+    grown = arc_image(arc, change)
     expect arc.intersect(grown) is :overlaps(_, _)
       or meetings_of(arc, grown).any(meeting => meeting.point() == arc.start)
   }
@@ -175,9 +172,7 @@ fn edge_on(start_angle: F64, sweep: F64) -> Arc {
   view = Transform.rotate(0.3)
     .then(Transform.stretch(1, (pi / 2.0).cos()))
     .then(Transform.translate(0, 5))
-  :arc(seen) = Arc(Ellipse.circle(point(0, 0), 1), start_angle, sweep).transformed(view)
-    else panic("it isn't flat")
-  seen
+  arc_image(Arc(Ellipse.circle(point(0, 0), 1), start_angle, sweep), view)
 }
 
 test "an arc that's seen edge on still overlaps a part of itself" {

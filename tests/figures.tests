@@ -1,7 +1,9 @@
-// The curves that the examples of measuring and cutting share.
+// The curves and lines that examples share.
 
 import conics { Arc, Ellipse, Line, point }
 import math { pi }
+
+pub fn oval() -> Ellipse { Ellipse(point(0, 0), 5, 3) }
 
 pub fn arch() -> Arc { Arc(Ellipse(point(0, 0), 200, 50), 0, pi) }
 

@@ -5,6 +5,7 @@ import math { tau }
 import random { Rng }
 import ./figures { upright_needle }
 import ./model
+import ./outcomes { arc_image }
 import ./samples {
   any_arc_meeting, any_sized_arc, between, distance, distance_to_path, out_and_back, power_of_ten,
 }
@@ -29,9 +30,7 @@ fn drawn(arc: Arc) -> List<Point> {
 
 fn coin() -> Arc {
   edge_on = Transform.stretch(6.123233995736766e-17, 1).then(Transform.translate(100, 100))
-  face = Arc(Ellipse.circle(point(0, 0), 50), 0, tau)
-  :arc(edge) = face.transformed(edge_on) else panic("the transform isn't flat")
-  edge
+  arc_image(Arc(Ellipse.circle(point(0, 0), 50), 0, tau), edge_on)
 }
 
 fn needle() -> Ellipse { Ellipse(point(0, 1), 1, 1e-20) }

@@ -4,6 +4,7 @@ import conics { Arc, Ellipse, Line, Meeting, Point, point }
 import math { pi, tau }
 import random { Rng }
 import ./model
+import ./outcomes { meetings_of }
 import ./samples { any_angle, any_point, any_radius, any_sign, between, distance, power_of_ten }
 
 // Many are about as wide as the tolerance, where their two sides are hardest to tell apart.
@@ -103,10 +104,6 @@ test "an arc crosses as often as it passes through, at any width" (seed: u64) {
       expect meetings.size == passes and meetings.all(meeting => meeting is :crossing(_))
     }
   }
-}
-
-fn meetings_of(first: Arc, second: Arc) -> List<Meeting> {
-  if first.intersect(second) is :meets(meetings) { meetings } else { [] }
 }
 
 test "ellipses that come within half the tolerance of each other meet, even at a tip" (seed: u64) {

@@ -5,6 +5,7 @@ import math { pi, tau }
 import random { Rng }
 import ./figures { upright_needle }
 import ./model
+import ./outcomes { arc_image }
 import ./samples { any_angle, any_point, any_sign, between, distance, is_at, power_of_ten }
 
 // It starts at the left tip, and runs right along its lower side.
@@ -118,7 +119,7 @@ test "an end at a needle's tip never points back, however the arc came to end th
       longer.cut_by_line(ellipse.tangent_at(tip))[0],
     ] {
       change = Transform.rotate(any_angle(edit rng))
-      :arc(turned) = arc.transformed(change) else panic("it isn't flat")
+      turned = arc_image(arc, change)
       expect turned.tangent_at(1).direction.dot(change.apply(outward)) >= -1e-14
       for heading in [arc.tangent_at(1).direction, -arc.reversed().tangent_at(0).direction] {
         expect heading.dot(outward) >= -1e-14 and outward.cross(heading) * turn >= -1e-14

@@ -1,14 +1,12 @@
 import conics { Arc, Ellipse, EndpointArc, Line, point }
 import math { pi }
 import random
+import ./figures { oval, upright }
 import ./model
 import ./samples {
   any_angle, any_arc, any_ellipse, any_point, any_sign, between, distance, is_at, is_on, level,
   any_sized_arc, out_and_back, power_of_ten,
 }
-
-fn oval() -> Ellipse { Ellipse(point(0, 0), 5, 3) }
-fn upright(x: F64) -> Line { Line(point(x, 0), point(0, 1)) }
 
 expect oval().tangents_from(point(0, 0)) == :inside
 expect oval().tangents_from(point(5, 0)) == :on_outline(upright(5))

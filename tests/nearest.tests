@@ -2,13 +2,12 @@ import conics { Arc, Ellipse, EndpointArc, Nearest, Point, point }
 import math { pi, tau }
 import random
 import ../src/arc { as_arc }
+import ./figures { oval }
 import ./model
 import ./samples {
   any_angle, any_arc, any_ellipse, any_point, any_point_around, any_sized_arc, between, distance,
   is_at, is_on, outline, path,
 }
-
-fn oval() -> Ellipse { Ellipse(point(0, 0), 5, 3) }
 
 expect oval().nearest(point(9, 0)) == :single(point(5, 0))
 expect oval().nearest(point(-4, 0)) == :single(point(-5, 0))

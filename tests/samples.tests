@@ -3,6 +3,7 @@
 import conics { Arc, Bounds, Ellipse, Line, Point, Transform, point }
 import math { pi, tau }
 import random { Rng }
+import ./outcomes { arc_image }
 
 pub fn between(edit rng: Rng, low: F64, high: F64) -> F64 { low + (high - low) * rng.float() }
 
@@ -119,9 +120,7 @@ pub fn any_used_arc(edit rng: Rng) -> Arc {
 
 // The same arc, with the rounding errors that it would get `far` from the origin.
 pub fn out_and_back(arc: Arc, far: F64) -> Arc {
-  :arc(out) = arc.transformed(Transform.translate(far, 0)) else panic("it isn't flat")
-  :arc(back) = out.transformed(Transform.translate(-far, 0)) else panic("it isn't flat")
-  back
+  arc_image(arc_image(arc, Transform.translate(far, 0)), Transform.translate(-far, 0))
 }
 
 pub fn distance(from: Point, to: Point) -> F64 { (to.x - from.x).hypot(to.y - from.y) }

@@ -4,6 +4,7 @@ import conics { Arc, Ellipse, Transform, point, svg_path }
 import math { pi, tau }
 import ./drawing { drawn_by, follows, limit_for }
 import ./figures { dome, needle, upright_needle }
+import ./outcomes { arc_image }
 import ./samples { out_and_back }
 
 fn slope(rotation: F64 = 0.0) -> Arc { Arc(Ellipse(point(0, 0), 200, 50, rotation), 0, 1) }
@@ -127,21 +128,16 @@ test "other counts of decimals are refused, even with nothing to write" {
   expect svg_path([], decimals) fails :decimals_out_of_range
 }
 
-fn moved(arc: Arc, change: Transform) -> Arc {
-  :arc(image) = arc.transformed(change) else panic("it isn't flat")
-  image
-}
-
 // Each trip rounds the center down and the start up, which doubles the gap between them.
 fn with_infinite_start() -> Arc {
   var arc = Arc(Ellipse.circle(point(0, 0), 2.0.powi(-400)), 0, pi)
   for _ in 0..600 {
     gap = arc.start.x
-    arc = out_and_back(moved(arc, Transform.translate(gap, 0)), gap * 2.0.powi(53))
+    arc = out_and_back(arc_image(arc, Transform.translate(gap, 0)), gap * 2.0.powi(53))
   }
 
   enlarge = Transform.stretch(1e130, 1e130)
-  moved(moved(arc, enlarge), enlarge)
+  arc_image(arc_image(arc, enlarge), enlarge)
 }
 
 test "an end that isn't finite is refused" {

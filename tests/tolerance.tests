@@ -3,10 +3,9 @@
 import conics { Arc, Ellipse, Line, point }
 import math { pi, tau }
 import random
+import ./figures { oval }
 import ./model
-import ./samples { any_sized_ellipse, distance }
-
-fn oval() -> Ellipse { Ellipse(point(0, 0), 5, 3) }
+import ./samples { any_sized_ellipse }
 
 const tolerance = 5e-13  // The oval's.
 const gaps: List<F64> = [0.4 * tolerance, 0.9 * tolerance, 1.1 * tolerance]

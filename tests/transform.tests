@@ -2,6 +2,7 @@ import conics { Arc, Ellipse, Point, Transform, point }
 import math { pi, tau }
 import random { Rng }
 import ./model
+import ./outcomes { arc_image }
 import ./samples {
   any_angle, any_arc, any_point, any_sign, any_sized_arc, any_used_arc, between, distance, is_at,
   path, power_of_ten,
@@ -129,7 +130,7 @@ test "an arc's image is right to a few roundings, at any size" (seed: u64) {
   for _ in 0..10 {
     (arc, squash) = (any_sized_arc(edit rng), min(1.0, power_of_ten(edit rng, -12, 3)))
     change = any_sized_transform(edit rng, arc, squash)
-    :arc(image) = arc.transformed(change) else panic("it isn't flat")
+    image = arc_image(arc, change)
     expect arc.ellipse.transformed(change) == :ellipse(image.ellipse)
     expect image.ellipse.radius_x >= image.ellipse.radius_y and image.start_angle.abs() <= pi
     expect image.sweep == arc.sweep * change.x_axis.cross(change.y_axis).sign()
@@ -195,7 +196,7 @@ test "a squashed ellipse keeps its area and its direction, however thin and tilt
   area = arc.ellipse.radius_x * arc.ellipse.radius_y * squash.abs()
   for stretch in [Transform.stretch(1, squash), Transform.stretch(squash, 1)] {
     for change in [stretch.then(turn), turn.then(stretch)] {
-      :arc(image) = arc.transformed(change) else panic("it isn't flat")
+      image = arc_image(arc, change)
       expect (image.ellipse.radius_x * image.ellipse.radius_y / area).is_near(1, 1e-10)
       expect image.sweep == arc.sweep * squash.sign()
     }
