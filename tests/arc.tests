@@ -5,25 +5,25 @@ import ../src/arc { as_arc }
 import ./model
 import ./samples { any_arc, any_sized_arc, distance, is_tight, path }
 
-fn oval() -> Ellipse { Ellipse(point(0, 0), 2, 1) }
+fn small_oval() -> Ellipse { Ellipse(point(0, 0), 2, 1) }
 
 test "an arc with a negative sweep runs backward" {
-  arc = Arc(oval(), 0, -pi)
+  arc = Arc(small_oval(), 0, -pi)
   expect arc.start == point(2, 0) and arc.point_at(0.5) == point(0, -1) and arc.end == point(-2, 0)
   expect arc.tangent_at(0.5) == Line(point(0, -1), point(-1, 0))
   expect arc.bounds() == Bounds { min: point(-2, -1), max: point(2, 0) }
 }
 
 test "an arc may be a whole turn, or a single point" {
-  whole = Arc(oval(), each(1.0, 1e300), each(tau, -tau))
-  expect whole.start == whole.end and whole.bounds() == oval().bounds()
-  empty = Arc(oval(), 1, 0)
+  whole = Arc(small_oval(), each(1.0, 1e300), each(tau, -tau))
+  expect whole.start == whole.end and whole.bounds() == small_oval().bounds()
+  empty = Arc(small_oval(), 1, 0)
   expect empty.bounds() == Bounds { min: empty.start, max: empty.start }
 }
 
-expect Arc(oval(), 1.5 * pi, 1).start_angle == -0.5 * pi
-expect Arc(oval(), 0, each(6.3, -6.3)) fails :sweep_too_large
-expect Arc(oval(), 0, F64.nan()) fails :not_finite
+expect Arc(small_oval(), 1.5 * pi, 1).start_angle == -0.5 * pi
+expect Arc(small_oval(), 0, each(6.3, -6.3)) fails :sweep_too_large
+expect Arc(small_oval(), 0, F64.nan()) fails :not_finite
 
 test "bounds hold the arc, which reaches each side" (seed: u64) {
   var rng = random.new(seed)
@@ -71,6 +71,6 @@ test "the fractions 0 and 1 give the arc's own ends, to the last bit" {
   expect arc.point_at(1) == form.end and arc.tangent_at(1).point == form.end
 }
 
-expect not oval()
+expect not small_oval()
   .bounds()
   .contains(each(point(2.1, 0), point(-2.1, 0), point(0, 1.1), point(0, -1.1)))

@@ -1,14 +1,13 @@
 import conics { Arc, Ellipse, EndpointArc, Meeting, Point, Transform, point }
 import math { pi, tau }
 import random
+import ./figures { circle }
 import ./model
 import ./outcomes { arc_image, meetings_of }
 import ./samples {
   any_angle, any_ellipse, between, distance, is_at, any_sized_arc, any_point, power_of_ten,
   out_and_back,
 }
-
-fn circle(x: F64) -> Ellipse { Ellipse.circle(point(x, 0), 5) }
 
 test "arcs meet only where both of them are" {
   upper = Arc(circle(0), 0, pi)
@@ -162,9 +161,9 @@ test "an arc that crosses a grazing arc meets it, though it starts just past the
 }
 
 test "each side of a needle meets each side of one that it passes through" {
-  level = Arc(Ellipse(point(0, 0), 1, 9e-14), each(0.5, 0.5 - pi), 2)
-  upright = Arc(Ellipse(point(0, 0), 8e-14, 1), each(-1.0, pi - 1.0), 2)
-  [only] = meetings_of(level, upright) else panic("not one meeting")
+  lying = Arc(Ellipse(point(0, 0), 1, 9e-14), each(0.5, 0.5 - pi), 2)
+  standing = Arc(Ellipse(point(0, 0), 8e-14, 1), each(-1.0, pi - 1.0), 2)
+  [only] = meetings_of(lying, standing) else panic("not one meeting")
   expect is_at(only.point(), 0, 0)
 }
 
@@ -182,9 +181,9 @@ test "an arc that's seen edge on still overlaps a part of itself" {
 }
 
 test "opposite sides of a needle overlap only where both are" {
-  needle = Ellipse(point(0, 0), 1, 1e-20)
-  lower = Arc(needle, -1, -0.5)
-  :overlaps([piece], []) = Arc(needle, 0.2, 2.3).intersect(lower) else panic("no single overlap")
+  thin = Ellipse(point(0, 0), 1, 1e-20)
+  lower = Arc(thin, -1, -0.5)
+  :overlaps([piece], []) = Arc(thin, 0.2, 2.3).intersect(lower) else panic("no single overlap")
   expect piece.start == lower.start and piece.end == lower.end
 }
 

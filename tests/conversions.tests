@@ -1,6 +1,6 @@
 import conics { Ellipse, Equation, point }
 import random
-import ./samples { any_ellipse, any_sized_ellipse, is_on, level, outline }
+import ./samples { any_ellipse, any_sized_ellipse, is_on, outline }
 
 expect Equation.from_ellipse(Ellipse(point(1, -2), 3, 2)) == Equation(4, 0, 9, -8, 36, 4)
 expect Equation.from_ellipse(Ellipse(point(0.5, 0), 1, 1, 0.7)) == Equation(4, 0, 4, -4, 0, -3)

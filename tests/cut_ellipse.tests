@@ -3,12 +3,10 @@
 import conics { Arc, Ellipse, EllipseCut, Line, Meeting, Point, point }
 import math { pi, tau }
 import random
-import ./figures { dome, level, needle, upright }
+import ./figures { circle, dome, level, needle, upright }
 import ./model
 import ./pieces { expect_cut_at, expect_to_trace, has_lengths, reported }
 import ./samples { any_arc, any_arc_meeting, any_ellipse, any_line_through, any_used_arc, is_at }
-
-fn circle() -> Ellipse { dome().ellipse }
 
 fn pieces_of(outcome: EllipseCut) -> List<Arc> {
   if outcome is :pieces(parts) { parts } else { [] }

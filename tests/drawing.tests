@@ -48,7 +48,7 @@ fn ratio(top: Integer, bottom: Integer) -> F64 {
   top.divide_to_float(bottom) else panic("it's in range")
 }
 
-fn place(x: Str, y: Str) -> Point {
+fn read_pair(x: Str, y: Str) -> Point {
   point(ratio(whole(x), whole("1")), ratio(whole(y), whole("1")))
 }
 
@@ -72,7 +72,7 @@ fn axis_at(degrees: Str) -> (Integer, Integer) {
 // The words begin with the pen's place.
 fn arc_command(words: [Str]) -> Curve {
   [x1, y1, "A", rx, ry, degrees, large, positive, x2, y2] = words else panic("it's an arc")
-  (from, to) = (place(x1, y1), place(x2, y2))
+  (from, to) = (read_pair(x1, y1), read_pair(x2, y2))
   if (x1, y1) == (x2, y2) or rx == "0" or ry == "0" { return straight(from, to) }
 
   // On the unit circle, the step from the chord's middle to its start is (x, y) over `scale`.
@@ -86,7 +86,7 @@ fn arc_command(words: [Str]) -> Curve {
 
   half = point(ratio(x, scale), ratio(y, scale))
   length = half.x.hypot(half.y)
-  (radii, axis) = (place(rx, ry), point(ratio(cos, one), ratio(sin, one)))
+  (radii, axis) = (read_pair(rx, ry), point(ratio(cos, one), ratio(sin, one)))
   to_center = half.perpendicular() / length * (if large == positive { depth } else { -depth })
   (start, short_way) = (half - to_center, 2.0 * length.atan2(depth))
   ahead = if positive == "1" { start.perpendicular() } else { -start.perpendicular() }
@@ -101,11 +101,12 @@ fn arc_command(words: [Str]) -> Curve {
 // The text has to be of one arc. Its move is drawn as a dot.
 pub fn drawn_by(text: Str) -> List<Curve> {
   words = text.split(' ').list()
-  var curves: List<Curve> = [straight(place(words[1], words[2]), place(words[1], words[2]))]
+  var curves: List<Curve> = [straight(read_pair(words[1], words[2]), read_pair(words[1], words[2]))]
   for at, word in words {
     if word == "A" { curves.push(arc_command(words[at - 2..at + 8])) }
     if word == "L" {
-      (from, to) = (place(words[at - 2], words[at - 1]), place(words[at + 1], words[at + 2]))
+      (from, to) =
+        (read_pair(words[at - 2], words[at - 1]), read_pair(words[at + 1], words[at + 2]))
       curves.push(straight(from, to))
     }
   }

@@ -3,7 +3,8 @@ import math { pi }
 import random
 import ./model
 import ./samples {
-  any_angle, any_ellipse, any_point_around, any_sized_ellipse, distance, is_on, level, outline,
+  any_angle, any_ellipse, any_point_around, any_sized_ellipse, distance, height_over, is_on,
+  outline,
 }
 
 test "an ellipse that's turned a quarter stays exactly upright" {
@@ -62,7 +63,7 @@ test "a tangent passes through its point and doesn't cut the ellipse, at any siz
   (viewer, slack) = (any_point_around(edit rng, whole), 8.0 * model.rounding(whole.ellipse))
   (tangents, miss): (List<Line>, F64) = match whole.ellipse.tangents_from(viewer) {
     :inside => {
-      expect level(whole.ellipse, viewer) < 0.0
+      expect height_over(whole.ellipse, viewer) < 0.0
       return
     }
     :on_outline(only) => ([only], model.tolerance(whole.ellipse))

@@ -87,11 +87,11 @@ test "half a circle comes back with its center, and isn't enlarged" (seed: u64) 
 }
 
 test "a closed arc becomes two halves, and an empty one a point" {
-  oval = Ellipse(point(4, 0), 4, 1)
+  ellipse = Ellipse(point(4, 0), 4, 1)
   back = EndpointArc { ..across(4, 1), start: point(8, 0), end: point(0, 0) }
-  expect Arc(oval, pi, tau).to_endpoints() == :halves(across(4, 1), back)
-  expect Arc(oval, 1, tau - 1e-12).to_endpoints() is :halves(_, _)
-  expect Arc(oval, 0, 0).to_endpoints() == :point(point(8, 0))
+  expect Arc(ellipse, pi, tau).to_endpoints() == :halves(across(4, 1), back)
+  expect Arc(ellipse, 1, tau - 1e-12).to_endpoints() is :halves(_, _)
+  expect Arc(ellipse, 0, 0).to_endpoints() == :point(point(8, 0))
 }
 
 test "radii are left alone only if they miss by eight roundings or less" {

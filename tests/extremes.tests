@@ -21,7 +21,7 @@ const awkward: List<F64> = [
   1e308,
 ]
 
-fn number(edit rng: Rng) -> F64 {
+fn wild_number(edit rng: Rng) -> F64 {
   size = match rng.below(100) {
     0 => F64.nan()
     1 => F64.infinity()
@@ -32,13 +32,16 @@ fn number(edit rng: Rng) -> F64 {
   if rng.below(2) == 0 { size } else { -size }
 }
 
-fn place(edit rng: Rng) -> Point { point(number(edit rng), number(edit rng)) }
+fn wild_point(edit rng: Rng) -> Point { point(wild_number(edit rng), wild_number(edit rng)) }
 
 fn wild_arc(edit rng: Rng) -> Arc {
   loop {
-    radii = place(edit rng).abs()
-    ellipse = Ellipse(place(edit rng), radii.x, radii.y, number(edit rng)) catch _ { continue }
-    return Arc(ellipse, number(edit rng), number(edit rng)) catch _ { continue }
+    radii = wild_point(edit rng).abs()
+    ellipse = Ellipse(wild_point(edit rng), radii.x, radii.y, wild_number(edit rng)) catch _ {
+      continue
+    }
+
+    return Arc(ellipse, wild_number(edit rng), wild_number(edit rng)) catch _ { continue }
   }
 }
 
@@ -56,7 +59,7 @@ fn show_arc(arc: Arc) -> Text {
 test "questions about extreme arcs have finite answers" (seed: u64) {
   var rng = random.new(seed)
   for _ in 0..10 {
-    (arc, other, target) = (wild_arc(edit rng), wild_arc(edit rng), place(edit rng))
+    (arc, other, target) = (wild_arc(edit rng), wild_arc(edit rng), wild_point(edit rng))
     expect is_finite(show_arc(arc))
     expect is_finite("{arc.to_endpoints()}")
     expect is_finite("{arc.ellipse.intersect(other.ellipse)}")
@@ -74,7 +77,7 @@ test "questions about extreme arcs have finite answers" (seed: u64) {
 test "an extreme arc can be measured, reversed and cut" (seed: u64) {
   var rng = random.new(seed)
   for _ in 0..5 {
-    (arc, other, target) = (wild_arc(edit rng), wild_arc(edit rng), place(edit rng))
+    (arc, other, target) = (wild_arc(edit rng), wild_arc(edit rng), wild_point(edit rng))
     (length, line) = (arc.length(), other.tangent_at(0.5))
     expect 0.0 <= length <= 1.001 * arc.ellipse.perimeter() <= 7e150
     expect is_finite(show_line(arc.reversed().tangent_at_distance(length / 3.0)))
@@ -87,7 +90,7 @@ test "an extreme arc can be measured, reversed and cut" (seed: u64) {
     expect parts.all(part => is_finite("{show_arc(part)} {part.length()} {part.to_endpoints()}"))
     along = arc.distance_along(target) catch _ { continue }
     expect 0.0 <= along <= length
-    found = arc.point_at_distance(number(edit rng)) catch _ { continue }
+    found = arc.point_at_distance(wild_number(edit rng)) catch _ { continue }
     expect found.is_finite()
   }
 }
@@ -101,7 +104,12 @@ test "extreme arcs are written as the model says" (seed: u64) {
 test "an extreme transform or endpoint form gives a finite arc, or fails" (seed: u64) {
   var rng = random.new(seed)
   for _ in 0..10 {
-    change = Transform { x_axis: place(edit rng), y_axis: place(edit rng), offset: place(edit rng) }
+    change = Transform {
+      x_axis: wild_point(edit rng),
+      y_axis: wild_point(edit rng),
+      offset: wild_point(edit rng),
+    }
+
     image = wild_arc(edit rng).transformed(change) catch _ { continue }
     expect is_finite(match image {
       :arc(arc) => show_arc(arc)
@@ -111,13 +119,13 @@ test "an extreme transform or endpoint form gives a finite arc, or fails" (seed:
   }
 
   for _ in 0..10 {
-    (start, end, radii) = (place(edit rng), place(edit rng), place(edit rng))
+    (start, end, radii) = (wild_point(edit rng), wild_point(edit rng), wild_point(edit rng))
     form = EndpointArc {
       start,
       end,
       radius_x: radii.x,
       radius_y: radii.y,
-      rotation: number(edit rng),
+      rotation: wild_number(edit rng),
     }
 
     fit = form.fit() catch _ { continue }
@@ -134,7 +142,13 @@ test "an extreme ellipse's equation is an ellipse, and five extreme points have 
 ) {
   var rng = random.new(seed)
   expect Equation.from_ellipse(wild_arc(edit rng).ellipse).kind() == :ellipse
-  points = [place(edit rng), place(edit rng), place(edit rng), place(edit rng), place(edit rng)]
+  points = [
+    wild_point(edit rng),
+    wild_point(edit rng),
+    wild_point(edit rng),
+    wild_point(edit rng),
+    wild_point(edit rng),
+  ]
   if not points.all(each_point => each_point.is_finite()) { return }
   :unique(equation) = Equation.through(points) else return
   shape = equation.shape() catch :out_of_range { return }

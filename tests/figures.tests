@@ -3,11 +3,13 @@
 import conics { Arc, Ellipse, Line, point }
 import math { pi }
 
+pub fn circle(x: F64 = 0.0, radius: F64 = 5.0) -> Ellipse { Ellipse.circle(point(x, 0), radius) }
+
 pub fn oval() -> Ellipse { Ellipse(point(0, 0), 5, 3) }
 
 pub fn arch() -> Arc { Arc(Ellipse(point(0, 0), 200, 50), 0, pi) }
 
-pub fn dome(x: F64 = 0.0) -> Arc { Arc(Ellipse.circle(point(x, 0), 5), 0, pi) }
+pub fn dome(x: F64 = 0.0) -> Arc { Arc(circle(x), 0, pi) }
 
 // It runs out along its lower side to the tip at (1, 1), and farther back along its upper side.
 pub fn needle() -> Arc { Arc(Ellipse(point(0, 1), 1, 1e-20), -1, 2.5) }

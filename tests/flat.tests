@@ -3,7 +3,7 @@
 import conics { Arc, Ellipse, EndpointArc, Point, Transform, point }
 import math { tau }
 import random { Rng }
-import ./figures { upright_needle }
+import ./figures { needle, upright_needle }
 import ./model
 import ./outcomes { arc_image }
 import ./samples {
@@ -33,8 +33,6 @@ fn coin() -> Arc {
   arc_image(Arc(Ellipse.circle(point(0, 0), 50), 0, tau), edge_on)
 }
 
-fn needle() -> Ellipse { Ellipse(point(0, 1), 1, 1e-20) }
-
 fn tilted(radius_y: F64) -> Arc { Arc(Ellipse(point(100, 100), 50, radius_y, 0.5), 0.5, 1) }
 
 fn is_flat_through(arc: Arc, expected: [Point], slack: F64) -> Bool {
@@ -54,12 +52,14 @@ test "a coin that's seen edge on keeps its height" {
 
 test "an arc round a needle's tip keeps its tip" {
   points = [point(0.5403023, 1), point(1, 1), point(0.0707372, 1)]
-  expect is_flat_through(Arc(needle(), -1, 2.5), points, 5e-8)
-  expect is_flat_through(Arc(needle(), 1.5, -2.5), points.reversed(), 5e-8)
+  expect is_flat_through(Arc(needle().ellipse, -1, 2.5), points, 5e-8)
+  expect is_flat_through(Arc(needle().ellipse, 1.5, -2.5), points.reversed(), 5e-8)
 }
 
-expect Arc(needle(), 0, tau).to_endpoints() == :flat([point(1, 1), point(-1, 1), point(1, 1)])
-expect Arc(needle(), 0, 0).to_endpoints() == :point(point(1, 1))
+expect Arc(needle().ellipse, 0, tau).to_endpoints()
+  == :flat([point(1, 1), point(-1, 1), point(1, 1)])
+
+expect Arc(needle().ellipse, 0, 0).to_endpoints() == :point(point(1, 1))
 
 test "a whole turn of an upright needle keeps both tips" {
   expect Arc(upright_needle(), 0, tau).to_endpoints()

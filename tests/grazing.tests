@@ -21,7 +21,7 @@ fn any_width(edit rng: Rng) -> Ellipse {
 }
 
 // Near 1e-6, two crossings are just about to merge into a touch.
-fn any_slant(edit rng: Rng) -> F64 {
+fn any_grazing_slant(edit rng: Rng) -> F64 {
   (low, high) = [(-9.0, 0.5), (-7.0, -5.5)][rng.below(2)]
   power_of_ten(edit rng, low, high) * any_sign(edit rng) + pi * F64(rng.below(2))
 }
@@ -42,7 +42,7 @@ fn laid_along(ellipse: Ellipse, angle: F64, line: Line) -> Ellipse {
 }
 
 fn any_line_across(edit rng: Rng, ellipse: Ellipse, angle: F64) -> Line {
-  (tangent, slant) = (ellipse.tangent_at(angle), any_slant(edit rng))
+  (tangent, slant) = (ellipse.tangent_at(angle), any_grazing_slant(edit rng))
   Line(tangent.point, tangent.direction.rotate(point(slant.cos(), slant.sin())))
 }
 

@@ -1,13 +1,12 @@
-import conics { Ellipse, Equation, Meeting, Point, Transform, point }
+import conics { Ellipse, Equation, Meeting, Transform, point }
 import math { pi }
 import random
+import ./figures { circle }
 import ./samples {
-  any_angle, any_ellipse, any_point, between, distance, is_at, is_on, level, outline,
+  any_angle, any_ellipse, any_point, between, distance, height_over, is_at, is_on, outline,
 }
 
-fn circle(x: F64, radius: F64) -> Ellipse { Ellipse.circle(point(x, 0), radius) }
-
-fn meetings_of(first: Ellipse, second: Ellipse) -> List<Meeting> {
+fn ellipse_meetings(first: Ellipse, second: Ellipse) -> List<Meeting> {
   if first.intersect(second) is :meets(meetings) { meetings } else { [] }
 }
 
@@ -46,14 +45,15 @@ test "a needle that lies along another touches it once" {
 }
 
 test "both sides of a needle cross, though it's thinner than the tolerance" {
-  meetings = meetings_of(Ellipse(point(0.1, 0), 9, 1e-30, 0.3 * F64(each(0..10))), circle(0, 1))
+  meetings =
+    ellipse_meetings(Ellipse(point(0.1, 0), 9, 1e-30, 0.3 * F64(each(0..10))), circle(0, 1))
   expect meetings is [:crossing(_), :crossing(_), :crossing(_), :crossing(_)]
 }
 
 test "a touch that's just beside the middle of a side isn't moved there" {
   touch = point(1e-7.sin(), 1e-7.cos())
   [:touching(found)] =
-    meetings_of(circle(0, 1), Ellipse.circle(touch * 3.0, 2)) else panic("no touch")
+    ellipse_meetings(circle(0, 1), Ellipse.circle(touch * 3.0, 2)) else panic("no touch")
   expect is_at(found, touch.x, touch.y)
 }
 
@@ -66,7 +66,7 @@ test "a tip that pokes out is two crossings, though its sides are within the tol
     0.8566422783024319,
     3.141592653589759,
   )
-  expect meetings_of(first, second).count(meeting => meeting is :crossing(_)) == 4
+  expect ellipse_meetings(first, second).count(meeting => meeting is :crossing(_)) == 4
 }
 
 test "nested thin ellipses touch where their sides are within the tolerance" {
@@ -83,7 +83,7 @@ test "nested thin ellipses touch where their sides are within the tolerance" {
 
 test "two needles cross four times" {
   (first, second) = (Ellipse(point(0, 0), 1, 1e-11), Ellipse(point(0.6, 0.6), 1e-11, 1))
-  meetings = meetings_of(first, second)
+  meetings = ellipse_meetings(first, second)
   (x, y) = (each(-8e-12, 8e-12), each(-8e-12, 8e-12))
   expect meetings.size == 4 and meetings.any(meeting => is_at(meeting.point(), 0.6 + x, y))
 }
@@ -91,22 +91,22 @@ test "two needles cross four times" {
 test "every crossing that a walk round the outline finds is reported" (seed: u64) {
   var rng = random.new(seed)
   (first, second) = (any_ellipse(edit rng), any_ellipse(edit rng))
-  (meetings, walk) = (meetings_of(first, second), outline(first))
+  (meetings, walk) = (ellipse_meetings(first, second), outline(first))
   expect (first.intersect(second) is :same) == walk.all(sample => is_on(second, sample))
-  expect meetings == meetings_of(second, first)
+  expect meetings == ellipse_meetings(second, first)
   expect meetings.all(meeting => is_on(first, meeting.point()) and is_on(second, meeting.point()))
   clear = (walk + walk).filter(sample => not is_on(second, sample))
   for step in 1..clear.size {
     (from, to) = (clear[step - 1], clear[step])
-    if level(second, from) * level(second, to) > 0.0 { continue }
+    if height_over(second, from) * height_over(second, to) > 0.0 { continue }
     expect meetings.any(
       meeting => meeting is :crossing(found) and distance(found, from) <= distance(to, from)
     )
   }
 
   if meetings.is_empty() and not clear.is_empty() {
-    expect (first.intersect(second) is :inside) == (level(second, walk[0]) < 0.0)
-    expect (first.intersect(second) is :surrounds) == (level(first, second.point_at(0)) < 0.0)
+    expect (first.intersect(second) is :inside) == (height_over(second, walk[0]) < 0.0)
+    expect (first.intersect(second) is :surrounds) == (height_over(first, second.point_at(0)) < 0.0)
   }
 }
 
@@ -146,7 +146,7 @@ fn ellipse_through(ends: [(Int, Int)]) -> Ellipse {
 // How far an error in the curves can move a meeting. At a distance s from an end that's used n
 // times, the gap between them is about steepness * sⁿ. A touch is placed where the gap's slope is
 // zero.
-fn drift(end: (Int, Int), ends: [(Int, Int)], error: F64) -> F64 {
+fn meeting_drift(end: (Int, Int), ends: [(Int, Int)], error: F64) -> F64 {
   var steepness = 1e-4, order = 0
   for other in ends {
     if other == end {
@@ -159,7 +159,7 @@ fn drift(end: (Int, Int), ends: [(Int, Int)], error: F64) -> F64 {
   2.0 * (error / steepness).pow(1.0 / F64(if order % 2 == 0 { order - 1 } else { order }))
 }
 
-fn image(ellipse: Ellipse, change: Transform) -> Ellipse {
+fn ellipse_image(ellipse: Ellipse, change: Transform) -> Ellipse {
   :ellipse(changed) = ellipse.transformed(change) else panic("it isn't flat")
   changed
 }
@@ -175,8 +175,9 @@ test "every pattern of contact is found, up to fourfold, at any size and slant" 
     change = Transform.rotate(any_angle(edit rng))
       .then(Transform.stretch(size, size * 10.0.pow(between(edit rng, -5, 0))))
       .then(Transform { ..Transform.rotate(any_angle(edit rng)), offset })
-    (first, second) = (image(circle(0, 5), change), image(ellipse_through(ends), change))
-    meetings = meetings_of(first, second)
+    (first, second) =
+      (ellipse_image(circle(0, 5), change), ellipse_image(ellipse_through(ends), change))
+    meetings = ellipse_meetings(first, second)
     for meeting in meetings {
       expect [first, second].all(curve => curve.distance_to(meeting.point()) <= curve.tolerance())
     }
@@ -187,7 +188,7 @@ test "every pattern of contact is found, up to fourfold, at any size and slant" 
     for end in ends {
       order = ends.count(other => other == end)
       expected = change.apply(point(F64(end.0), F64(end.1)))
-      slack = size * drift(end, ends, error)
+      slack = size * meeting_drift(end, ends, error)
       expect meetings.any(
         meeting => distance(meeting.point(), expected) <= slack
           and (meeting is :touching(_)) == (order % 2 == 0)
@@ -205,6 +206,6 @@ test "a needle that passes through another's tip meets it" {
     4.099259342425523,
   )
 
-  [only] = meetings_of(longer, shorter) else panic("not one meeting")
+  [only] = ellipse_meetings(longer, shorter) else panic("not one meeting")
   expect distance(only.point(), longer.point_at(pi)) <= 1e-8
 }

@@ -4,8 +4,8 @@ import random
 import ./figures { oval, upright }
 import ./model
 import ./samples {
-  any_angle, any_arc, any_ellipse, any_point, any_sign, between, distance, is_at, is_on, level,
-  any_sized_arc, out_and_back, power_of_ten,
+  any_angle, any_arc, any_ellipse, any_point, any_sign, any_sized_arc, between, distance,
+  height_over, is_at, is_on, out_and_back, power_of_ten,
 }
 
 expect oval().tangents_from(point(0, 0)) == :inside
@@ -23,7 +23,7 @@ test "tangents pass through the point, and don't cut the ellipse" (seed: u64) {
   var rng = random.new(seed)
   (ellipse, viewer) = (any_ellipse(edit rng), any_point(edit rng))
   match ellipse.tangents_from(viewer) {
-    :inside => expect level(ellipse, viewer) < 0.0
+    :inside => expect height_over(ellipse, viewer) < 0.0
     :on_outline(_) => expect is_on(ellipse, viewer)
     :outside(first, second) => {
       expect first.direction.dot(viewer - first.point)
@@ -33,7 +33,7 @@ test "tangents pass through the point, and don't cut the ellipse" (seed: u64) {
         expect is_on(ellipse, tangent.point)
         expect tangent.direction.cross(viewer - tangent.point).is_near(0, 1e-12)
         expect [-1e-3, 1e-3].all(
-          step => level(ellipse, tangent.point + tangent.direction * step) > 0.0
+          step => height_over(ellipse, tangent.point + tangent.direction * step) > 0.0
         )
       }
     }

@@ -230,7 +230,7 @@ test "half of a thin ellipse meets what comes back at both ends" {
 }
 
 test "a short arc of a needle meets what comes back, on a needle that lies beside it" {
-  needle = Ellipse(point(0, 0), 5.02090395230709e-18, 0.5429704431078658, -0.3241860054609216)
-  arc = Arc(needle, 0.6266471295308078, 3.3146980213253733e-9)
+  thin = Ellipse(point(0, 0), 5.02090395230709e-18, 0.5429704431078658, -0.3241860054609216)
+  arc = Arc(thin, 0.6266471295308078, 3.3146980213253733e-9)
   expect arc.intersect(as_arc(as_single(arc))) == :meets([:touching(arc.start)])
 }

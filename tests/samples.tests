@@ -128,13 +128,15 @@ pub fn distance(from: Point, to: Point) -> F64 { (to.x - from.x).hypot(to.y - fr
 pub fn is_at(found: Point, x: F64, y: F64) -> Bool { distance(found, point(x, y)) <= 1e-12 }
 
 // This is negative inside the ellipse, zero on it and positive outside.
-pub fn level(ellipse: Ellipse, position: Point) -> F64 {
+pub fn height_over(ellipse: Ellipse, position: Point) -> F64 {
   (dx, dy) = (position.x - ellipse.center.x, position.y - ellipse.center.y)
   (cos, sin) = (ellipse.rotation.cos(), ellipse.rotation.sin())
   ((dx * cos + dy * sin) / ellipse.radius_x).hypot((dy * cos - dx * sin) / ellipse.radius_y) - 1.0
 }
 
-pub fn is_on(ellipse: Ellipse, position: Point) -> Bool { level(ellipse, position).abs() <= 1e-10 }
+pub fn is_on(ellipse: Ellipse, position: Point) -> Bool {
+  height_over(ellipse, position).abs() <= 1e-10
+}
 
 // The first point is repeated at the end.
 pub fn outline(ellipse: Ellipse) -> List<Point> {

@@ -71,7 +71,7 @@ const steps: List<F64> = [-2.0, -0.7, 0.0, 0.4, 1.0, 2.5]
 
 fn along(line: Line) -> List<Point> { steps.map(t => line.point + line.direction * t) }
 
-fn points_of(shape: Shape) -> List<Point> {
+fn samples_on(shape: Shape) -> List<Point> {
   match shape {
     :ellipse(ellipse) => steps.map(t => ellipse.point_at(t))
     :parabola(curve) =>
@@ -91,7 +91,7 @@ test "the points of a shape solve its equation" (seed: u64) {
   var rng = random.new(seed)
   for _ in 0..40 {
     [a, b, c, d, e, f] = List.filled_by(6, _ => rng.below(5) - 2) else panic("there are six")
-    for sample in points_of(Equation(a, b, c, d, e, f).shape()) {
+    for sample in samples_on(Equation(a, b, c, d, e, f).shape()) {
       (x, y) = (sample.x, sample.y)
       value = F64(a) * x * x + F64(b) * x * y + F64(c) * y * y + F64(d) * x + F64(e) * y + F64(f)
       expect value.abs() <= 1e-13 * (1.0 + x * x + y * y)

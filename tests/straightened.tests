@@ -5,11 +5,11 @@ import math { tau }
 import random { Rng }
 import ./samples { any_angle, any_sign, between, distance, distance_to_path, power_of_ten }
 
-fn slope(radius: F64) -> EndpointArc {
+fn sloping_form(radius: F64) -> EndpointArc {
   EndpointArc { start: point(10, 20), end: point(110, 73), radius_x: radius, radius_y: radius }
 }
 
-fn level(radius_x: F64, radius_y: F64) -> EndpointArc {
+fn level_form(radius_x: F64, radius_y: F64) -> EndpointArc {
   EndpointArc { start: point(0, 0), end: point(100, 0), radius_x, radius_y }
 }
 
@@ -27,37 +27,37 @@ test "a short arc with a huge radius is straightened, and its gap is reported" {
     (1e150, 1.601125e-147),
   )
 
-  expect has_gap(EndpointArc { ..slope(radius), is_positive: each(true, false) }, gap)
+  expect has_gap(EndpointArc { ..sloping_form(radius), is_positive: each(true, false) }, gap)
 }
 
-expect has_gap(level(2.1e8, 2.1e8), 5.952381e-6)
-expect level(1.9e8, 1.9e8).fit() is :fits(arc) and arc.sweep.is_near(5.263158e-7, 5e-14)
+expect has_gap(level_form(2.1e8, 2.1e8), 5.952381e-6)
+expect level_form(1.9e8, 1.9e8).fit() is :fits(arc) and arc.sweep.is_near(5.263158e-7, 5e-14)
 expect Arc(Ellipse.circle(point(0, 0), 1), 1, 1e-300).sweep == 1e-300
 
 test "the long way round isn't straightened" {
-  :fits(arc) = EndpointArc { ..level(1e12, 1e12), is_large: true }.fit() else panic("no fit")
+  :fits(arc) = EndpointArc { ..level_form(1e12, 1e12), is_large: true }.fit() else panic("no fit")
   expect arc.sweep.is_near(tau - 1e-10, 1e-15)
 }
 
 test "the tip of a very long ellipse is straightened, though its gap is large" {
-  expect has_gap(level(1e11, 1e20), 12.5)
+  expect has_gap(level_form(1e11, 1e20), 12.5)
 }
 
 test "a gap is kept where the sweep's square would underflow" {
-  expect has_gap(EndpointArc { ..level(1e150, 1e150), end: point(1e-50, 0) }, 1.25e-251)
+  expect has_gap(EndpointArc { ..level_form(1e150, 1e150), end: point(1e-50, 0) }, 1.25e-251)
 }
 
 test "a short chord of a speck isn't taken for its diameter" {
-  form = EndpointArc { ..level(1e-10, 1e-10), start: point(1e9, 0), end: point(1e9, 1e-20) }
+  form = EndpointArc { ..level_form(1e-10, 1e-10), start: point(1e9, 0), end: point(1e9, 1e-20) }
   expect has_gap(form, 1.25e-31)
 }
 
 test "a huge radius doesn't hide a point, a segment or a bad number" {
-  expect EndpointArc { ..level(1e20, 1e20), end: point(0, 0) }.fit() == :point(point(0, 0))
-  expect level(1e20, 0).fit() == :segment(point(0, 0), point(100, 0))
-  expect level(1e20, each(9e-151, 1.1e150)).fit() fails :out_of_range
-  expect level(1e20, F64.infinity()).fit() fails :not_finite
-  expect EndpointArc { ..level(1e20, 1e20), rotation: F64.nan() }.fit() fails :not_finite
+  expect EndpointArc { ..level_form(1e20, 1e20), end: point(0, 0) }.fit() == :point(point(0, 0))
+  expect level_form(1e20, 0).fit() == :segment(point(0, 0), point(100, 0))
+  expect level_form(1e20, each(9e-151, 1.1e150)).fit() fails :out_of_range
+  expect level_form(1e20, F64.infinity()).fit() fails :not_finite
+  expect EndpointArc { ..level_form(1e20, 1e20), rotation: F64.nan() }.fit() fails :not_finite
 }
 
 // An endpoint form, and what's known of the true arc that it was made from. `bulge` is the step

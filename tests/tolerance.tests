@@ -104,8 +104,8 @@ test "an arc is flat if its minor radius is at most the tolerance" {
 
 test "a flat path leaves out a tip that's within the tolerance of either end" {
   gap = each(gaps)
-  (needle, angle) = (Ellipse(point(0, 0), 5, 1e-20), (2.0 * gap / 5.0).sqrt())
-  for arc in [Arc(needle, -angle, 1.0 + angle), Arc(needle, 1, -1.0 - angle)] {
+  (thin, angle) = (Ellipse(point(0, 0), 5, 1e-20), (2.0 * gap / 5.0).sqrt())
+  for arc in [Arc(thin, -angle, 1.0 + angle), Arc(thin, 1, -1.0 - angle)] {
     :flat(points) = arc.to_endpoints() else panic("not flat")
     expect points.has(point(5, 0)) == (gap > tolerance)
   }

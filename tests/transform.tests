@@ -8,7 +8,7 @@ import ./samples {
   path, power_of_ten,
 }
 
-fn oval() -> Ellipse { Ellipse(point(1, 1), 2, 1) }
+fn shifted_oval() -> Ellipse { Ellipse(point(1, 1), 2, 1) }
 
 expect Transform.shear(2, 0)
     .then(Transform.translate(1, 0))
@@ -16,13 +16,16 @@ expect Transform.shear(2, 0)
     .apply(point(1, 1))
   == point(-1, 4)
 
-expect oval().transformed(Transform {}) == :ellipse(oval())
-expect oval().transformed(Transform.stretch(1, 3)) == :ellipse(Ellipse(point(1, 3), 3, 2, pi / 2))
-expect oval().transformed(Transform.stretch(1, 0)) == :segment(point(-1, 0), point(3, 0))
-expect oval().transformed(Transform.stretch(0, 0)) == :point(point(0, 0))
-expect oval().transformed(Transform.stretch(1e150, 1)) fails :out_of_range
-expect oval().transformed(Transform.stretch(1, 1e-200)) fails :out_of_range
-expect oval().transformed(Transform.rotate(F64.nan())) fails :not_finite
+expect shifted_oval().transformed(Transform {}) == :ellipse(shifted_oval())
+
+expect shifted_oval().transformed(Transform.stretch(1, 3))
+  == :ellipse(Ellipse(point(1, 3), 3, 2, pi / 2))
+
+expect shifted_oval().transformed(Transform.stretch(1, 0)) == :segment(point(-1, 0), point(3, 0))
+expect shifted_oval().transformed(Transform.stretch(0, 0)) == :point(point(0, 0))
+expect shifted_oval().transformed(Transform.stretch(1e150, 1)) fails :out_of_range
+expect shifted_oval().transformed(Transform.stretch(1, 1e-200)) fails :out_of_range
+expect shifted_oval().transformed(Transform.rotate(F64.nan())) fails :not_finite
 
 test "a sheared circle's radii are the golden ratio and its inverse" {
   :ellipse(sheared) = Ellipse.from_axes(point(0, 0), point(1, 0), point(1, 1)) else panic("flat")
@@ -46,8 +49,8 @@ test "a very thin image is an ellipse, and a rounded projection is a segment" {
 
 test "a flattened arc covers the part where it doubles back" {
   flatten = Transform.stretch(1, 0)
-  expect Arc(oval(), -pi / 2, pi).transformed(flatten) == :segment(point(1, 0), point(3, 0))
-  expect Arc(oval(), 0, 0).transformed(flatten) == :point(point(3, 0))
+  expect Arc(shifted_oval(), -pi / 2, pi).transformed(flatten) == :segment(point(1, 0), point(3, 0))
+  expect Arc(shifted_oval(), 0, 0).transformed(flatten) == :point(point(3, 0))
 }
 
 test "a flattened arc runs from its start toward its end" {
@@ -98,8 +101,8 @@ test "axes that are parallel to within eight roundings are flat, and no others" 
   (roundings, is_flat) = each((0.0, true), (8.0, true), (-7.0, true), (9.0, false), (-9.0, false))
   y_axis = point(1, slope * (1.0 + roundings * F64.epsilon())) * length
   change = Transform { x_axis: point(1, slope), y_axis }.then(Transform.rotate(each(0.0, pi)))
-  expect (oval().transformed(change) is :segment(_, _)) == is_flat
-  expect (Arc(oval(), 0, 1).transformed(change) is :segment(_, _)) == is_flat
+  expect (shifted_oval().transformed(change) is :segment(_, _)) == is_flat
+  expect (Arc(shifted_oval(), 0, 1).transformed(change) is :segment(_, _)) == is_flat
 }
 
 // It scales, perhaps mirrors, and multiplies by `squash` in one direction.
