@@ -1,6 +1,6 @@
 // The endpoint form of an arc that's seen edge on.
 
-import conics { Arc, Ellipse, EndpointArc, Point, Transform, point }
+import conics { Arc, Ellipse, Point, Transform, point }
 import math { tau }
 import random { Rng }
 import ./figures { needle, upright_needle }
@@ -9,24 +9,7 @@ import ./outcomes { arc_image }
 import ./samples {
   any_arc_meeting, any_sized_arc, between, distance, distance_to_path, out_and_back, power_of_ten,
 }
-
-fn drawn_piece(form: EndpointArc) -> List<Point> {
-  match form.fit() {
-    :fits(arc) | :enlarged(arc, _) => List.filled_by(65, step => model.place(arc, F64(step) / 64.0))
-    :straightened(start, end, _) | :segment(start, end) => [start, end]
-    :point(only) => [only]
-  }
-}
-
-// What a caller would draw for an arc's endpoint form, as a path of straight lines.
-fn drawn(arc: Arc) -> List<Point> {
-  match arc.to_endpoints() {
-    :single(form) => drawn_piece(form)
-    :halves(first, second) => drawn_piece(first) + drawn_piece(second)
-    :flat(points) => points
-    :point(only) => [only]
-  }
-}
+import ./trip { after_trip }
 
 fn coin() -> Arc {
   edge_on = Transform.stretch(6.123233995736766e-17, 1).then(Transform.translate(100, 100))
@@ -121,7 +104,7 @@ fn any_needle_arc(edit rng: Rng) -> Arc {
 }
 
 fn expect_drawn_within(arc: Arc, limit: F64) {
-  path = drawn(arc)
+  path = after_trip(arc).flat_map(stroke => stroke.corners())
   expect path.first() == arc.start and path.last() == arc.end
   for target in List.filled_by(33, step => model.place(arc, F64(step) / 32.0)) + model.tips(arc) {
     expect distance_to_path(path, target) <= limit

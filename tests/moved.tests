@@ -1,24 +1,15 @@
 // The endpoint form of an arc that has kept the rounding from a trip far away.
 
-import conics { Arc, Ellipse, EndpointArc, point, svg_path }
+import conics { Arc, Ellipse, point, svg_path }
 import math { pi, tau }
 import random { Rng }
-import ./drawing { Curve, curve_of, drawn_by, follows, straight }
+import ./drawing { drawn_by, follows }
 import ./model
 import ./samples { any_angle, any_point, any_sign, between, out_and_back, power_of_ten }
+import ./trip { after_trip }
 
-fn fitted(form: EndpointArc) -> Curve {
-  if form.fit() is :fits(arc) | :enlarged(arc, _) { return curve_of(arc) }
-  straight(form.start, form.end)
-}
-
-fn after_trip(arc: Arc) -> List<Curve> {
-  match arc.to_endpoints() {
-    :single(form) => [fitted(form)]
-    :halves(first, second) => [fitted(first), fitted(second)]
-    :flat(points) => List.filled_by(points.size - 1, at => straight(points[at], points[at + 1]))
-    :point(only) => [straight(only, only)]
-  }
+fn comes_back_within(arc: Arc, limit: F64) -> Bool {
+  follows(after_trip(arc).map(stroke => stroke.curve()), arc, limit)
 }
 
 test "a thin arc that was moved far away and back is drawn where it is" {
@@ -28,7 +19,7 @@ test "a thin arc that was moved far away and back is drawn where it is" {
     (3e-12, 1.4, -0.6, 1.5, 1e4, 0.002),
   )
   arc = out_and_back(Arc(Ellipse(point(0, 0), 1, width, rotation), start_angle, sweep), far)
-  expect follows(after_trip(arc), arc, limit)
+  expect comes_back_within(arc, limit)
   expect follows(drawn_by(svg_path([arc], 2)), arc, 0.02)
 }
 
@@ -57,7 +48,7 @@ test "a moved arc of any width comes back within README.md's limits for thin arc
     (between(edit rng, 0, tau), 0.2),
   ] {
     arc = any_moved_arc(edit rng, size, 1e-6)
-    expect follows(after_trip(arc), arc, limit * arc.ellipse.major_radius())
+    expect comes_back_within(arc, limit * arc.ellipse.major_radius())
   }
 }
 
@@ -66,11 +57,7 @@ test "a moved arc's flat path is within its minor radius and twice its tolerance
   for size in [between(edit rng, 0, tau), power_of_ten(edit rng, -9, 0), pi, tau] {
     arc = any_moved_arc(edit rng, size, 10)
     if arc.to_endpoints() is :single(_) | :halves(_, _) { continue }
-    expect follows(
-      after_trip(arc),
-      arc,
-      arc.ellipse.minor_radius() + 2.0 * model.own_tolerance(arc),
-    )
+    expect comes_back_within(arc, arc.ellipse.minor_radius() + 2.0 * model.own_tolerance(arc))
   }
 }
 

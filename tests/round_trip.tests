@@ -1,6 +1,6 @@
 // An arc's trip to its endpoint form and back.
 
-import conics { Arc, Ellipse, EndpointArc, Point, point }
+import conics { Arc, Ellipse, Point, point }
 import math { pi, tau }
 import random { Rng }
 import ../src/arc { as_arc, as_single }
@@ -8,39 +8,22 @@ import ./model
 import ./samples {
   any_angle, any_point, any_sign, any_sized_arc, between, distance, out_and_back, power_of_ten,
 }
-
-fn fitted(form: EndpointArc) -> Arc {
-  match form.fit() {
-    :fits(arc) | :enlarged(arc, _) => arc
-    :straightened(_, _, _) | :segment(_, _) | :point(_) => panic("it isn't degenerate")
-  }
-}
-
-fn place_on(form: EndpointArc, fraction: F64) -> Point {
-  if form.fit() is :straightened(start, end, _) { return start.mix(end, fraction) }
-  if form.start == form.end { form.start } else { model.place(fitted(form), fraction) }
-}
+import ./trip { after_trip, stroke_for }
 
 fn place_after_trip(arc: Arc, fraction: F64) -> Point {
-  match arc.to_endpoints() {
-    :single(form) => place_on(form, fraction)
-    :halves(first, _) if fraction <= 0.5 => place_on(first, 2.0 * fraction)
-    :halves(_, second) => place_on(second, 2.0 * fraction - 1.0)
-    :flat(_) => panic("a flat path has no fractions")
-    :point(only) => only
+  if arc.to_endpoints() is :flat(_) { panic("a flat path has no fractions") }
+  match after_trip(arc) {
+    [whole] => whole.place(fraction)
+    [first, _] if fraction <= 0.5 => first.place(2.0 * fraction)
+    [_, second] => second.place(2.0 * fraction - 1.0)
+    else => panic("only a flat path has more strokes")
   }
 }
 
-fn gap_of(form: EndpointArc) -> F64 {
-  if form.fit() is :straightened(_, _, gap) { gap } else { 0.0 }
-}
-
-fn reported_gap(arc: Arc) -> F64 {
-  match arc.to_endpoints() {
-    :single(form) => gap_of(form)
-    :halves(first, second) => max(gap_of(first), gap_of(second))
-    :flat(_) | :point(_) => 0.0
-  }
+fn largest_reported_gap(arc: Arc) -> F64 {
+  var largest = 0.0
+  for stroke in after_trip(arc) { largest = max(largest, stroke.reported_gap()) }
+  largest
 }
 
 // How far an arc can move on the trip. Its ends are off by a few roundings, and by eight more if
@@ -62,7 +45,7 @@ test "an arc comes back as nearly as its rounded ends allow, at any size" (seed:
   for _ in 0..20 {
     arc = any_sized_arc(edit rng)
     if is_edge_on(arc) { continue }  // See the next test, and flat.tests.
-    allowed = drift(arc) + reported_gap(arc)
+    allowed = drift(arc) + largest_reported_gap(arc)
     for step in 0..=8 {
       fraction = F64(step) / 8.0
       expect distance(place_after_trip(arc, fraction), model.place(arc, fraction)) <= allowed
@@ -81,11 +64,11 @@ test "a needle's arc is fitted as nearly as its rounded ends allow, at any size"
     for index in 0..count {
       sweep = arc.sweep / F64(count)
       piece = Arc(arc.ellipse, arc.start_angle + F64(index) * sweep, sweep)
-      form = as_single(piece)
-      allowed = drift(piece) + gap_of(form)
+      stroke = stroke_for(as_single(piece))
+      allowed = drift(piece) + stroke.reported_gap()
       for step in 0..=8 {
         fraction = F64(step) / 8.0
-        expect distance(place_on(form, fraction), model.place(piece, fraction)) <= allowed
+        expect distance(stroke.place(fraction), model.place(piece, fraction)) <= allowed
       }
     }
   }
@@ -151,16 +134,16 @@ fn any_plump_arc(edit rng: Rng, size: F64) -> Arc {
   Arc(ellipse, any_angle(edit rng), size * any_sign(edit rng))
 }
 
-fn after_trip(arc: Arc) -> Arc {
-  :single(form) = arc.to_endpoints() else panic("it's neither closed nor empty")
-  fitted(form)
+fn refitted(arc: Arc) -> Arc {
+  [:arc(back)] = after_trip(arc) else panic("it comes back as one arc")
+  back
 }
 
 test "an arc that its ends place well overlaps what comes back, from end to end" (seed: u64) {
   var rng = random.new(seed)
   for size in [between(edit rng, 0.2, 2.9), pi, between(edit rng, 3.4, 6)] {
     arc = any_plump_arc(edit rng, size)
-    :overlaps([piece], []) = arc.intersect(after_trip(arc)) else panic("no single overlap")
+    :overlaps([piece], []) = arc.intersect(refitted(arc)) else panic("no single overlap")
     expect piece.start == arc.start and piece.end == arc.end
     expect piece.sweep.is_near(arc.sweep, 1e-13)
   }
@@ -181,7 +164,7 @@ fn check_just_off_half_a_turn(seed: u64) {
   var rng = random.new(seed)
   size = pi + power_of_ten(edit rng, -16, -1) * any_sign(edit rng)
   arc = any_plump_arc(edit rng, size)
-  back = after_trip(arc)
+  back = refitted(arc)
   match arc.intersect(back) {
     :overlaps([piece], []) => expect piece.start == arc.start and piece.end == arc.end
     :meets([one, other]) =>
@@ -218,7 +201,7 @@ test "half of a thin ellipse meets what comes back at both ends" {
   ellipse = Ellipse(point(0.3, 0.7), 1, each(1e-4, 1e-6, 1e-8), 0.1 * F64(each(1..30)))
   for step in 0..30 {
     arc = Arc(ellipse, 0.1 * F64(step), pi)
-    back = after_trip(arc)
+    back = refitted(arc)
     match arc.intersect(back) {
       :overlaps([piece], []) => expect piece.start == arc.start and piece.end == arc.end
       :meets([_]) => expect share_a_tip(ellipse, back.ellipse)
