@@ -153,9 +153,16 @@ test "a very short arc and what comes back are one stretch" (seed: u64) {
   var rng = random.new(seed)
   size = power_of_ten(edit rng, -14, -1)
   arc = any_plump_arc(edit rng, size)
-  match arc.intersect(as_arc(as_single(arc))) {
+  back = as_arc(as_single(arc))
+  match arc.intersect(back) {
     :overlaps([piece], []) => expect piece.start == arc.start and piece.end == arc.end
-    :meets([only]) => expect only.point() == arc.start or only.point() == arc.end
+    :meets([only]) => {
+      expect only.point() == arc.start or only.point() == arc.end
+
+      // A copy that's any longer has to overlap, as in copies.tests.
+      tolerance = max(model.own_tolerance(arc), model.own_tolerance(back))
+      expect min(arc.length(), back.length()) <= tolerance
+    }
     else => panic("not one stretch")
   }
 }
