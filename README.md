@@ -40,9 +40,11 @@ fn dashes(arc: Arc, step: F64) -> List<Arc> {
 }
 
 // For arcs that cross once, this is the first up to the crossing, and the second from there on.
-fn trimmed(first: Arc, second: Arc) -> (Arc, Arc) {
+// It's none if those don't join, as when the second arc ends on the first.
+fn trimmed(first: Arc, second: Arc) -> (Arc, Arc)? {
   (before, after) = (first.cut_by_arc(second), second.cut_by_arc(first))
-  (before[0], after[after.size - 1])
+  (head, tail) = (before[0], after[after.size - 1])
+  if head.end == tail.start { (head, tail) } else { none }
 }
 
 fn main() {
@@ -51,8 +53,7 @@ fn main() {
 
   left = Arc(Ellipse.circle(point(0, 0), 5), 0, pi)
   right = Arc(Ellipse.circle(point(6, 0), 5), 0, pi)
-  (rise, fall) = trimmed(left, right)
-  Console.print("they join exactly: {rise.end == fall.start}")  // they join exactly: true
+  (rise, fall) = trimmed(left, right) else panic("they cross")
   Console.print(svg_path([rise, fall], 2))  // M 5 0 A 5 5 0 0 1 3 4 A 5 5 0 0 1 1 0
 }
 ```

@@ -13,9 +13,11 @@ fn dashes(arc: Arc, step: F64) -> List<Arc> {
 }
 
 // For arcs that cross once, this is the first up to the crossing, and the second from there on.
-fn trimmed(first: Arc, second: Arc) -> (Arc, Arc) {
+// It's none if those don't join, as when the second arc ends on the first.
+fn trimmed(first: Arc, second: Arc) -> (Arc, Arc)? {
   (before, after) = (first.cut_by_arc(second), second.cut_by_arc(first))
-  (before[0], after[after.size - 1])
+  (head, tail) = (before[0], after[after.size - 1])
+  if head.end == tail.start { (head, tail) } else { none }
 }
 
 expect has_lengths(dashes(arch(), 10), List.filled(21, 10.0) + [8.921089])
@@ -26,9 +28,17 @@ test "a step that divides the length leaves no sliver at the end" {
 }
 
 test "trimmed domes make a pointed arch" {
-  (rise, fall) = trimmed(dome(), dome(6))
+  (rise, fall) = trimmed(dome(), dome(6)) else panic("they cross")
   expect rise.start == dome().start and rise.end == fall.start and fall.end == dome(6).end
   expect is_at(rise.end, 3, 4)
   expect svg_path([rise, fall], 2) == "M 5 0 A 5 5 0 0 1 3 4 A 5 5 0 0 1 1 0"
   expect svg_path([fall, rise], 2) == "M 3 4 A 5 5 0 0 1 1 0 M 5 0 A 5 5 0 0 1 3 4"
 }
+
+test "arcs aren't trimmed if the second ends on the first, or the first starts on the second" {
+  stub = dome(6).cut_by_arc(dome())[0]
+  expect trimmed(dome(), stub) is none and trimmed(stub.reversed(), dome()) is none
+  expect trimmed(stub, dome()) is some((head, _)) and head == stub
+}
+
+expect trimmed(dome(), dome(11)) is none
