@@ -1,29 +1,39 @@
 # conics
 
-A Stet package for ellipses and other conics. It classifies equations exactly, and converts among an equation, a center with two axes, five points and SVG's endpoint form. It carries ellipses and arcs through affine transforms, and finds their bounds, tangents, nearest points and intersections. It measures along arcs, reverses them, cuts them and writes them as SVG paths. Each degenerate outcome is a case of its own.
+This is a Stet package for programs that draw or measure ellipses, their arcs and other conics. You can give it an equation, a center with two axes, five points or an SVG arc between two endpoints, and it converts among those forms. It says exactly when an equation is really a parabola, a hyperbola or a pair of lines.
 
-Add it to a project with `stet add PATH/TO/THIS/FOLDER geometry/conics`.
+Once you have an ellipse or an arc, you can transform it, and find its bounds, tangents, nearest points and intersections. You can also measure along arcs, cut them and write them as SVG paths. Each degenerate outcome, such as an ellipse that's squashed to a segment, is a case of its own.
+
+## Getting started
+Add the package to a project with `stet add PATH/TO/THIS/FOLDER geometry/conics`. Then build a curve from the form that you have, ask it a question, and match on the answer.
 
 ```stet
-import geometry/conics { Ellipse, EndpointArc, Equation, point }
+import geometry/conics { Ellipse, EndpointArc, Equation, point, svg_path }
 
 fn main() {
-  // 4x² + 9y² - 36 = 0, which has the radii 3 and 2
-  :ellipse(oval) = Equation(4, 0, 9, 0, 0, -36).shape() else return
-  if oval.intersect(Ellipse.circle(point(4, 0), 1)) is :meets([:touching(at)]) {
+  // An equation becomes a center and two radii. This one is 4x² + 9y² - 36 = 0.
+  :ellipse(pond) = Equation(4, 0, 9, 0, 0, -36).shape() else panic("it's an ellipse")
+  Console.print("radii {pond.radius_x} and {pond.radius_y}")  // radii 3 and 2
+
+  // Not every equation is an ellipse. This one is x² - y² = 0.
+  Console.print(Equation(1, 0, -1, 0, 0, 0).kind().name)  // crossing_lines
+
+  if pond.intersect(Ellipse.circle(point(4, 0), 1)) is :meets([:touching(at)]) {
     Console.print("they touch at {at.x}, {at.y}")  // they touch at 3, 0
   }
 
-  Console.print("{Equation(1, 0, -1, 0, 0, 0).kind().name}")  // crossing_lines
-
-  arch = EndpointArc { start: point(0, 0), end: point(8, 0), radius_x: 2, radius_y: 1 }
-  if arch.fit() is :enlarged(_, factor) {
+  // An arc can be given by its ends, as in SVG. These radii are too small to span them.
+  plan = EndpointArc { start: point(0, 0), end: point(8, 0), radius_x: 2, radius_y: 1 }
+  if plan.fit() is :enlarged(bridge, factor) {
     Console.print("the radii grew {factor} times")  // the radii grew 2 times
+    Console.print(svg_path([bridge], 2))            // M 0 0 A 4 2 0 0 1 8 0
   }
 }
 ```
 
-demo/main.stet is a longer tour.
+For a longer tour, run `stet run demo/main.stet`.
+
+Equations are exact, but ellipses and arcs are made of floats. So two places count as one if they're within a *tolerance*. That's `ellipse.tolerance()`, which is 1e-13 of the largest coordinate that the ellipse could reach. A call that's given a bad number, such as NaN, fails with a `Problem`. If your curves are very thin, nearly straight or far from the origin, read [Limits](#limits) too.
 
 ## Dashing and trimming
 A distance runs along an arc from its start. Cutting gives the pieces in order, and each starts exactly where the last one ended.
@@ -58,15 +68,7 @@ fn main() {
 }
 ```
 
-## SVG paths
-`svg_path(arcs, decimals)` gives the text of a path that draws the arcs in order, with 0 to 12 decimals. An empty list gives empty text.
-- An arc begins with `M x y`, unless it starts exactly where the one before it ended.
-- The rest is usually its endpoint form: `A rx ry rotation large sweep x y` for a `single` or each of its `halves`, `L x y` for each point of a `flat` path after the first, and nothing for a `point`. Here an arc is only `flat` if its minor radius is at most its tolerance. The rotation is in degrees, at least 0 and below 180.
-- Each number is rounded from the exact value that it holds, with ties going away from zero. It has no exponent and no trailing zeros after the point, and zero has no sign. Arcs that join exactly still join, even in separate texts.
-
-**A path allows for its rounding.** Read by SVG's rules, an arc's text and the arc each stay within two steps of the other, plus twice the arc's tolerance. A step is one unit of the last decimal, times a thousandth of the major radius if that's above 1,000.
-
-Rounding can move an endpoint form much farther than that, above all near half a turn or a whole one, and on a thin ellipse. The form is kept if its text is within one step. Otherwise the arc may be written in up to 32 pieces, each an `A` or an `L`. A whole circle then usually takes four or five.
+`svg_path` draws the arcs in order, and only lifts the pen where they don't join exactly. If rounding the numbers would move an arc by much, it writes that arc in up to 32 pieces.
 
 ## The calls
 Angles are in radians, and grow from the x axis toward the y axis. The point at angle t on an ellipse is (radius_x cos t, radius_y sin t) in its own axes.
@@ -80,14 +82,14 @@ Angles are in radians, and grow from the x axis toward the y axis. The point at 
 | `Ellipse(center, radius_x, radius_y, rotation)`, `Ellipse.circle(center, radius)` | An ellipse, which also has `foci`, `major_radius`, `minor_radius`, `half_axes` and `angle_of` |
 | `Ellipse.from_axes(center, first, second)` | `ellipse`, `segment` or `point`. The axes needn't be at right angles |
 | `Arc(ellipse, start_angle, sweep)` | An arc of up to one turn, either way |
-| `EndpointArc { … }.fit()` | `fits`, `enlarged` with the factor, `straightened` with the gap, `segment` or `point` |
+| `EndpointArc { … }.fit()` | `fits`, `enlarged` with the factor, `straightened` for an arc that's nearly straight, `segment` or `point` |
 | `arc.to_endpoints()` | `single`, `halves` for a closed or nearly closed arc, `flat` for one that's seen edge on, or `point` |
 | `arc.length()`, `ellipse.perimeter()` | The length along the curve |
 | `arc.point_at_distance(distance)`, `tangent_at_distance` | The point or tangent that far along |
 | `arc.distance_along(point)` | The distance along to the nearest point, or the least if there's a choice |
 | `arc.reversed()` | The same curve, run the other way |
 | `arc.cut_at(distances)` | A list of pieces. The distances may be in any order |
-| `svg_path(arcs, decimals)` | The text of an SVG path |
+| `svg_path(arcs, decimals)` | The text of an SVG path, with 0 to 12 decimals |
 | `Transform.translate`, `stretch`, `shear`, `rotate` | A transform, which has `then` and `apply` |
 
 | Call | On an ellipse | On an arc |
@@ -102,79 +104,51 @@ Angles are in radians, and grow from the x axis toward the y axis. The point at 
 | `intersect(other)` | `meets`, `apart`, `inside`, `surrounds` or `same` | `meets`, `apart` or `overlaps` |
 | `cut_by_line(line)`, `cut_by_arc(arc)` | `uncut`, or `pieces` with growing angle, from the first cut at or after angle 0. One cut gives a whole turn | A list of pieces, which is just the arc if nothing cuts it |
 
-## Precision and speed
-**Equations are exact.** A float is taken for just the number that it holds, so 0.1 isn't a tenth. Five rounded points of a parabola usually give a very long ellipse or hyperbola.
-
-**Ellipses and arcs are floats.** Two places count as one if they're within `ellipse.tolerance()`, which is 1e-13 of the largest coordinate that the ellipse could reach. So a tangent that the package gave you touches once, and an ellipse is the `same` after a trip through its equation.
-
-**An arc is only as precise as its whole ellipse.** Between its exact ends, its points can be off by about 2e-16 of its radius. `Arc(…)` accepts any small sweep, but one that's 100 long is off by 2 at a radius of 1e16. Bounds are rounded too, and `contains` allows nothing for that. An arc's own tolerance is its ellipse's, or four times the rounding that shows at its ends if that's more, as it can be after a move from far away.
-
-**A nearly straight arc is `straightened`.** If the true arc would sweep less than 5e-7 radians, `fit` gives `straightened(start, end, gap)`, which you draw as a straight line. The gap is the distance from the chord's middle to the true arc's, and no point of the arc is farther from the line. It stays precise however huge the radii are. It needn't be small: round the tip of an ellipse with radii of 1e11 and 1e20, a chord of 100 has a gap of 12.5.
-- Just above 5e-7 radians, an arc `fits` but is coarse. On a circle, its points can be off by about 2e-9 of its length, and its tolerance is 4e-7 of its length, which is six times its bulge. On an ellipse, both can be larger by the major radius over the minor.
-- A tilted ellipse's axis is rounded. If the ellipse is thin, that can put its gap off by a few roundings of the gap at its tip, times the major radius over the minor.
-
-**An arc that's seen edge on is `flat`.** If its ellipse's minor radius is at most the arc's own tolerance, `to_endpoints` gives `flat(points)`, which you draw with straight lines. The two to four points are the arc's exact start, each tip of the major axis that it passes, in order, and its exact end. A tip within `ellipse.tolerance()` of either end is left out, and if none remains and the ends are equal, you get `point`. The path and the arc each stay within twice the arc's tolerance of the other.
-
-If an arc's own tolerance is more than its ellipse's, it's also `flat` up to a minor radius of 1,000 such tolerances, or the square root of that tolerance times the major radius, whichever is less. That path and the arc each stay within the minor radius of the other, plus twice the arc's tolerance.
-
-**A needle's tangents head the way that its arc runs.** A needle is an ellipse whose minor radius is at most its tolerance. An arc has only the tangents of the sides that it runs along. An end that's at a tip may head as the tip does, as the arc does just beside it, or between the two.
-
-**A flattened arc keeps its direction.** When a transform makes an arc a `segment`, that runs from the start's image toward the end's. It covers the whole image, so it reaches past an end where the arc doubles back. Otherwise its points are exactly those two images. If the images are equal, it runs as the whole ellipse's segment does.
-
-**The endpoint form can lose more.** An arc that goes through `to_endpoints` and `fit` keeps its ends exactly, but its center has to be found again from them.
-- Near half a turn or a whole one, the curve can move by about 1e-7 of its major radius, times the square root of its largest coordinate over its minor radius. It then `meets` the original instead of overlapping it.
-- A very short arc stays in place, though it may be on a different ellipse. Below 5e-7 radians it comes back `straightened`.
-- A thin arc moves more at any sweep, and may come back slightly `enlarged`. One that's just too wide to be `flat` can move by about a fifth of its major radius near half a turn, a twentieth near a whole turn, and a thousandth at a quarter turn. One that's 100 times as wide moves by a fiftieth at worst.
-- Those limits also hold after a move from far away, with two exceptions. One is an arc whose own tolerance is over 1e-6 of its major radius. The other is one whose ends were rounded too little to raise its tolerance, as by a move of up to some hundreds of times its size. If either is only a little too wide to be `flat`, it can still move by about its major radius. `svg_path` has neither exception.
-
-**An arc overlaps its copy.** Two arcs overlap if they have the same radii and rotation, have exactly the same two ends in either order, and stay within half the tolerance of each other. Both have to be longer than the tolerance. The shared part is the whole first arc.
-
-**A length is right to 1e-13 of itself,** for the radii and angles that the arc holds, however short or thin it is. A point at a distance is right to the arc's tolerance. Zero and the length give the exact ends, and so does a distance that's past one by at most that tolerance.
-
-**Cuts join exactly, and leave no slivers.** A joint is exactly the point at the given distance, or one that intersecting reports: a crossing, a touch, an end of a shared part or another shared point. Going from the start, a cut is dropped if it's within the tolerance of either end or of the last cut kept, measured along the arc. Where two curves meet, the larger tolerance applies.
-- A needle is cut on each side that passes a meeting. The curve that it crosses is cut there just once, and may join only one of the sides exactly.
-- A piece or a reverse has a newly rounded start angle, so lengths agree with the original's to the tolerance, and not to 1e-13 of themselves.
-- A meeting can be about a tolerance off the curve. A piece that ends there allows for that in its own tolerance.
-
-**Bad numbers fail with a `Problem`.** That covers NaN, infinities, coordinates beyond 1e150 and radii below 1e-150, past which squares soon leave a float's range. A distance that's more than the tolerance past an end of its arc fails with `past_an_end`, and a count of decimals outside 0 to 12 with `decimals_out_of_range`. These are a caller's mistakes, and panic: giving `through` other than five points, and giving `point_at` or `tangent_at` a fraction outside 0 to 1 or an angle that isn't finite.
-
-In bench/main.stet, a nearest point took about 1 µs, intersecting two ellipses 4 µs, two arcs 8 µs, and the exact conic through five points 20 µs. A length took under 1 µs, and a point at a distance 2 µs, so ten thousand cuts take about 20 ms. Writing an arc as SVG took about 8 µs, and less if it needed no pieces.
+In bench/main.stet, a nearest point takes about 1 µs, intersecting two arcs 8 µs, and the conic through five points 20 µs.
 
 ## What's proved
-Three gaps apply throughout:
-- The proofs are about calls that return an answer. Except where a rule says so, it's only tested that a call accepts good input and refuses bad.
-- An arc stores its `start` and `end` apart from its ellipse and angles. The rules about ends are about those two points. It's only tested that the curve reaches them, and that it takes the right course between them.
-- Where a rule names an arc's length or tolerance, it means the number that the package works out. It's only tested that this number is right.
+The proofs are about calls that return an answer. Unless a rule says so, it's only tested that a call accepts good input and refuses bad.
 
-These are proved about equations with integer coefficients. `from_floats` and `through` first turn their floats into integers, and that step is only tested.
-- **Kinds.** For coefficients of any size, `kind` agrees with the textbook's table of invariants, and `shape` gives the same case. An equation that's called imaginary or a contradiction has no rational solution, and one that's called a point has at most one.
+These rules are proved for equations with integer coefficients of any size. `from_floats` and `through` first turn their floats into integers, and that step is only tested.
+- **Kinds.** `kind` agrees with the textbook's table of invariants, and `shape` gives the same case. An equation that's called imaginary or a contradiction has no rational solution, and one that's called a point has at most one.
 - **Multiples.** Multiplying an equation through by a nonzero integer or fraction gives an equal `Equation`.
-- **Five points.** A `unique` equation isn't 0 = 0, and all five points solve it. That you get `unique` whenever you should is only tested.
+- **Five points.** A `unique` equation isn't 0 = 0, and all five points solve it. It's only tested that you get `unique` whenever you should.
 
-These are proved about ellipses and arcs:
-- **Meetings.** `meets` holds one to four points, and a line gives at most two. Only the count is proved. Whether two curves meet at all, and where, is only tested.
-- **Fitting an arc.** Every answer from `fit` has the given `start` and `end`. `fits` keeps the size of both radii, and `enlarged` multiplies both by the factor that it reports, which is above 1. An arc with `is_large` is never `straightened`. It's only tested that the arc follows the rotation and flags, that the factor is no larger than it needs to be, and that `straightened` comes at the right sweeps and has the right gap.
-- **Endpoint form.** `to_endpoints` keeps the arc's ends. A `single` or `halves` also keeps its radii, rotation and direction. A `single` is large exactly when the arc is over half a turn, and `halves` join each other. A `flat` path has two to four points. Unless the answer is `point`, it's `flat` whenever the minor radius is at most the arc's tolerance, and only then if that's its ellipse's tolerance. The greater width for other arcs is only tested. It isn't proved that the form draws the same curve: the choice among the other forms, where the halves join and a flat path's tips are only tested.
-- **Transforms.** An image is a segment or a point exactly when the transform `is_flat`. Otherwise an arc's new ends are exactly what `apply` makes of the old ones, so joined arcs stay joined. `apply` and `is_flat` themselves are only tested, and so are a segment's points and direction.
-- **Distances.** `point_at_distance` and `cut_at` accept every finite distance from zero to the arc's length, give or take its tolerance, and refuse any other. The point at zero or less is exactly the start. Any other point at the length or more is exactly the end. The points between are only tested.
-- **Reversing.** A reverse has the same ellipse, the opposite sweep and exactly swapped ends. Its start angle and its tangents are only tested.
-- **Cutting.** Pieces are on the same ellipse, and each starts exactly where the last ended. An arc's pieces run from its exact start to its exact end, and an ellipse's close up exactly. It's only tested that the right cuts are made, and that the pieces keep the direction, trace the curve once and add up to its length.
-- **SVG paths.** `svg_path` succeeds exactly when it's given 0 to 12 decimals and arcs whose ends are finite. Nothing is proved about the text: it's only tested that it has every arc in order, is rounded correctly, is valid SVG and draws the arcs. The commands for one arc, before they're written as text, are proved to have at most 32 that draw, and to finish at its exact end. If it starts where the arc before it ended, they have no move. Otherwise they begin with their only move, to its exact start.
-- **Ranges.** Every `Ellipse`, however it was made, has a finite rotation and radii of at least 1e-150. Its major radius plus the size of its center's larger coordinate is at most 1e150. `Ellipse(…)` accepts all such numbers. `Arc(…)` accepts any finite angle with a sweep of up to one turn either way, and nothing else.
+The rest are about ellipses and arcs. An arc's ends here are the `start` and `end` that it stores, and its length and tolerance are the numbers that the package works out. It's only tested that those agree with the true curve.
+- **Meetings.** `meets` holds one to four points, and a line gives at most two.
+- **Fitting.** Every answer from `fit` has the given ends. `fits` keeps the size of both radii, and `enlarged` multiplies both by the factor that it reports, which is above 1. An arc with `is_large` is never `straightened`.
+- **Endpoint form.** `to_endpoints` keeps the arc's ends. A `single` or `halves` also keeps its radii, rotation and direction, and is never given if the minor radius is within the tolerance. A `single` is large exactly when the arc is over half a turn, `halves` join each other, and a `flat` path has two to four points.
+- **Transforms.** An image is a segment or a point exactly when the transform `is_flat`. Otherwise an arc's new ends are exactly what `apply` makes of the old ones, so joined arcs stay joined. `apply` and `is_flat` themselves are only tested.
+- **Distances.** `point_at_distance` and `cut_at` accept just the finite distances from zero to the arc's length, give or take its tolerance. The point at zero or less is exactly the start, and any other point at the length or more is exactly the end.
+- **Reversing.** A reverse has the same ellipse, the opposite sweep and exactly swapped ends.
+- **Cutting.** Pieces are on the same ellipse, and each starts exactly where the last ended. An arc's pieces run from its exact start to its exact end, and an ellipse's close up exactly. It's only tested that the right cuts are made.
+- **SVG paths.** `svg_path` succeeds exactly when it's given 0 to 12 decimals and arcs whose ends are finite. Each arc takes at most 32 commands that draw, and they finish at its exact end. It has one move, to its exact start, unless the arc before it ended there. Turning those commands into text is only tested.
+- **Ranges.** Every `Ellipse` has a finite rotation and radii of at least 1e-150, and its major radius plus the size of its center's larger coordinate is at most 1e150. `Ellipse(…)` accepts all such numbers. `Arc(…)` accepts just a finite angle with a sweep of up to one turn either way.
 
 ## What's only tested
-Every other position and size: an equation's shape, an ellipse's equation, transforms, bounds, tangents, nearest points, intersections, their order along a line, overlaps, lengths, distances along and cuts.
-- Ordinary curves are compared with dense samples and with round trips. Pairs of ellipses are built to meet at known points, in each pattern of contact.
-- Lines and arcs are built to pass through one point, at any slant and width and however near an end, and have to meet. Overlaps and counts of crossings are checked down to needles 1e-20 wide.
-- An arc's bounds, nearest point and image, and an ellipse's tangents, are compared with a plain model, tests/model.tests. They have to agree to between 8 and 20 roundings of the largest coordinate, or to the tolerance where that applies. The sizes run from 1e-100 to 1e100, and include needles, specks far from the origin, very short arcs, and those just off half a turn or a whole one.
-- The same arcs go through their endpoint form. Each is compared with its original at nine points, and a `single` is intersected with it. Needles and very short arcs are still rebuilt from their ends and intersected too. A copy that stays within half the tolerance has to overlap.
-- A `flat` path's tips are compared with the model's. Its distance from its arc is sampled both ways, also for arcs that were moved in from far away.
-- Thin arcs' tangents have to head the way that they run, also where reversing, cutting or turning leaves an end at a needle's tip.
-- Endpoint arcs that sweep from 1e-60 to 1 are compared with the true arcs that they were made from, and so are their gaps. The limit of 5e-7 is tried from both sides.
-- Lengths are compared with 700-digit values. They and the points at distances are also compared with the model's slow integration, at all those sizes.
-- Arcs and ellipses of those sizes are cut by lines and arcs that are built to meet them, and arcs at clusters of distances. The joints are compared with what intersecting reports, and the pieces' angles and lengths with the whole curve's.
-- SVG paths of those sizes are compared word by word with a model that rounds with big integers, tests/svg_model.tests. So are numbers at a tie and on either side of one. Paths are also read back by SVG's rules, with big integers, and samples of the drawing and of the arc have to follow each other in order. No test uses a real renderer.
-- The tolerances of ellipses and lines, and the "eight roundings" of NOTES.md, are tried from just inside and just outside.
+Every other position, size and direction is only tested. That includes whether and where two curves meet, and whether a fit, an endpoint form, an image or a path is the right curve.
+- Ordinary curves are compared with dense samples and with round trips. Others are built to meet at known points, and have to meet there and be cut there.
+- Bounds, nearest points, images, tangents and lengths are compared with a slow, plain model, tests/model.tests. Its curves run from 1e-100 to 1e100 in size, and include very thin, very short and nearly closed ones.
+- SVG paths are compared word by word with another model. They're also read back by SVG's rules, and have to follow their arcs. No test uses a real renderer.
+- Tolerances are tried from just inside and just outside.
 - Floats from the ends of their range have to give a finite answer or a failure. It isn't proved that no call panics.
 
-The caller's mistakes that are listed above are checked at run time.
+## Limits
+Most programs won't meet these. NOTES.md has the finer rules.
+
+**Numbers have a range.** A curve's coordinates can't be beyond 1e150, or its radii below 1e-150. Equations have no such limit, so `Equation.through` accepts any finite points, though their `shape` may then fail. Three mistakes panic: giving `through` other than five points, and giving `point_at` or `tangent_at` a fraction outside 0 to 1 or an angle that isn't finite.
+
+**Five rounded points of a parabola seldom give one.** A float is taken for just the number that it holds, so 0.1 isn't a tenth. Such points usually give a very long ellipse or hyperbola, whose `shape` may be of no use near them. For y = x² at x = -0.4, -0.2, -0.1, 0.3 and 0.6, it misses them by 3.7e16.
+
+**An arc is only as precise as its whole ellipse.** Its length is right to 1e-13 of itself, but between its exact ends, its points can be off by about 2e-16 of its radius. An arc that's shorter than its tolerance can't be cut or measured along. At a radius of 1e16, that's any arc under 1,000 long. An arc's own tolerance can be more than its ellipse's after a move from far away.
+
+**A nearly straight arc is `straightened`.** `fit` gives that if the arc would sweep less than 5e-7 radians, and you draw it as a straight line. It comes with the gap from the line's middle to the true arc's, which needn't be small. An arc that sweeps a little more `fits`, but its points can be off by about 2e-9 of its length on a circle, and by more on an ellipse.
+
+**An arc that's seen edge on is `flat`.** `to_endpoints` gives that if the minor radius is at most the arc's tolerance, and you draw straight lines through its points.
+
+**An arc can move on a trip through `to_endpoints` and `fit`,** because its center has to be found again from its ends. `svg_path` isn't affected.
+- Near half a turn or a whole one, it can move by about 1e-7 of its major radius, times the square root of its largest coordinate over its minor radius. It then `meets` the original instead of overlapping it.
+- One that's just too wide to be `flat` can move by about a fifth of its major radius near half a turn, a twentieth near a whole turn, and a thousandth at a quarter turn. One that's 100 times as wide moves by a fiftieth at worst.
+- After a move from far away, such a thin arc can move by about its major radius in two cases. One is if its own tolerance is over 1e-6 of that radius. The other is a short move, of up to some hundreds of times its size, which rounds its ends but doesn't make it `flat` at a greater width.
+
+**A path is as precise as its decimals.** What it draws is within two steps of its arc, plus twice the arc's tolerance. A step is one unit of the last decimal, times a thousandth of the major radius if that radius is above 1,000.

@@ -1,9 +1,20 @@
-// README.md's examples of dashing and trimming.
+// README.md's examples.
 
-import conics { Arc, svg_path }
+import conics { Arc, Ellipse, EndpointArc, Equation, point, svg_path }
 import ./figures { arch, dome }
 import ./pieces { has_lengths }
 import ./samples { is_at }
+
+test "the first example's answers are as shown" {
+  :ellipse(pond) = Equation(4, 0, 9, 0, 0, -36).shape() else panic("it's an ellipse")
+  expect pond.radius_x == 3.0 and pond.radius_y == 2.0
+  expect Equation(1, 0, -1, 0, 0, 0).kind().name == "crossing_lines"
+  expect pond.intersect(Ellipse.circle(point(4, 0), 1)) == :meets([:touching(point(3, 0))])
+
+  plan = EndpointArc { start: point(0, 0), end: point(8, 0), radius_x: 2, radius_y: 1 }
+  :enlarged(bridge, factor) = plan.fit() else panic("the radii are too small")
+  expect factor == 2.0 and svg_path([bridge], 2) == "M 0 0 A 4 2 0 0 1 8 0"
+}
 
 // Each dash and each gap is `step` long.
 fn dashes(arc: Arc, step: F64) -> List<Arc> {
